@@ -1,0 +1,3 @@
+// A driver for serial flash chips that describe themselves.
+
+pub module
