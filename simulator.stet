@@ -1,0 +1,199 @@
+// A simulated chip on a simulated board, for tests and demos. It follows CHIP.md, shares no code
+// with the driver, and panics if it's sent a command that the data sheet forbids.
+
+pub module
+
+import crc
+import ./board { Board, BusError, Micros }
+
+// The bus runs at 50 MHz.
+const nanos_per_byte = 160
+
+pub data EraseCommand { opcode: u8, size: Size, micros: u32 }
+
+// One member of the chip's family. Its table gives these times as typical, and ten times as much
+// as the longest.
+pub data Model {
+  capacity: Size = 1 << 20,
+  page_size: Size = 256,
+  address_size: u8 = 3,
+  program_micros: u16 = 700,
+  can_suspend: Bool = true,
+  suspend_latency: u16 = 20,
+  min_run: u16 = 100,
+  erases: List<EraseCommand> = [
+    EraseCommand { opcode: 0x20, size: 4096, micros: 45_000 },
+    EraseCommand { opcode: 0x52, size: 32_768, micros: 120_000 },
+    EraseCommand { opcode: 0xd8, size: 65_536, micros: 150_000 },
+  ],
+}
+
+pub fn Model.parameter_table(self) -> List<u8> {
+  var bytes = copy "NORP".bytes
+  bytes.extend([1, u8(@erases.size), @address_size, exponent(@capacity), exponent(@page_size)])
+  bytes.push(if @can_suspend { 1 } else { 0 })
+  for micros in [@program_micros, @program_micros * 10, @suspend_latency, @min_run] {
+    bytes.put_le16(micros)
+  }
+
+  for erase in @erases {
+    bytes.extend([erase.opcode, exponent(erase.size)])
+    bytes.put_le32(erase.micros)
+    bytes.put_le32(erase.micros * 10)
+  }
+
+  bytes.put_le32(crc.crc32(0, bytes))
+  bytes
+}
+
+fn exponent(size: Size) -> u8 {
+  require size.is_power_of_two()
+
+  u8(u64(size).trailing_zeros())
+}
+
+pub data Block { address: Int, size: Int }
+
+// These times are in nanoseconds. `left` is the work that remained when the run began, at `since`.
+data Erasure { block: Block, left: Int, since: Int }
+
+type State = idle | programming(Int) | erasing(Erasure) | stopping(Erasure) | suspended(Erasure)
+
+pub type Chip {
+  pub readonly model: Model,
+  pub memory: List<u8>,
+  pub parameter_table: List<u8>,
+  pub is_write_protected: Bool = false,
+  // How many times longer than is typical a program or an erase takes.
+  pub slowdown: Size = 1,
+  pub readonly erased: List<Block> = [],
+  pub readonly programs: Int = 0,
+  pub readonly suspensions: Int = 0,
+  // The typical times of all the programs and erases so far.
+  pub readonly work_micros: Int = 0,
+  nanos: Int = 0,
+  state: State = :idle,
+  are_writes_enabled: Bool = false,
+}
+
+// Returns a blank chip.
+pub fn Chip.new(take model: Model = Model {}) -> Chip {
+  memory = List.filled(model.capacity, u8(0xff))
+  parameter_table = model.parameter_table()
+  Chip { model, memory, parameter_table }
+}
+
+pub Chip is Board {
+  fn send(edit self, command: [u8], data: [u8]) {
+    @advance((command.size + data.size) * nanos_per_byte)
+    @obey(command, data)
+  }
+
+  fn receive(edit self, command: [u8], edit data: [u8]) {
+    @advance(command.size * nanos_per_byte)
+    @answer(command, edit data)
+    @advance(data.size * nanos_per_byte)
+  }
+
+  fn now(self) -> Micros { @nanos / 1000 }
+
+  fn pause(edit self, micros: Micros) { @advance(micros * 1000) }
+}
+
+fn Chip.advance(edit self, nanos: Int) {
+  @nanos += nanos
+  match @state {
+    :programming(until) => if @nanos >= until { @state = :idle }
+    :erasing(erasure) => if @nanos >= erasure.since + erasure.left {
+      @memory[erasure.block.address..][..erasure.block.size].fill(0xff)
+      @state = :idle
+    }
+    :stopping(erasure) => if @nanos >= erasure.since + Int(@model.suspend_latency) * 1000 {
+      @state = :suspended(erasure)
+    }
+    :idle | :suspended(_) => {}
+  }
+}
+
+fn Chip.is_busy(self) -> Bool { @state is :programming(_) | :erasing(_) | :stopping(_) }
+
+fn Chip.answer(self, command: [u8], edit data: [u8]) {
+  if command == [0x05] {
+    is_suspended = @state is :suspended(_)
+    data.fill(u8(Int(@is_busy()) + 2 * Int(@are_writes_enabled) + 4 * Int(is_suspended)))
+    return
+  }
+
+  if @is_busy() { panic("a busy chip was read") }
+  match command[0] {
+    0x5a => {
+      offset = address_in(command, 3)
+      for at in 0..data.size { data[at] = @parameter_table.get(offset + at) else 0xff }
+    }
+    0x03 => {
+      address = address_in(command, @model.address_size)
+      if @state is :suspended(Erasure { block, .. }) {
+        overlaps = address < block.address + block.size and block.address < address + data.size
+        if overlaps { panic("a half-erased block was read") }
+      }
+
+      data.copy_from(@memory[address..address + data.size])
+    }
+    else => panic("an unknown opcode was sent")
+  }
+}
+
+fn Chip.obey(edit self, command: [u8], data: [u8]) {
+  if command == [0x75] { return @suspend() }
+  if command == [0x7a] { return @resume() }
+  if @state is not :idle { panic("a chip was written to before it had finished") }
+  if command == [0x06] {
+    @are_writes_enabled = not @is_write_protected
+    return
+  }
+
+  if not @are_writes_enabled { panic("a chip was written to without enabling writes") }
+  @are_writes_enabled = false
+  address = address_in(command, @model.address_size)
+  if command[0] == 0x02 { @program(address, data) } else { @erase(command[0], address) }
+}
+
+fn Chip.program(edit self, address: Int, data: [u8]) {
+  crosses_page = address % @model.page_size + data.size > @model.page_size
+  if crosses_page { panic("a program command crossed a page boundary") }
+  for at, byte in data { @memory[address + at] &= byte }
+  @programs += 1
+  @work_micros += @model.program_micros
+  @state = :programming(@nanos + Int(@model.program_micros) * 1000 * @slowdown)
+}
+
+fn Chip.erase(edit self, opcode: u8, address: Int) {
+  command = @model.erases.first_where(erase => erase.opcode == opcode)
+    else panic("an unknown opcode was sent")
+  if address % command.size != 0 { panic("an erase didn't begin at the start of a block") }
+  block = Block { address, size: command.size }
+  @erased.push(block)
+  @work_micros += command.micros
+  @state = :erasing(Erasure { block, left: Int(command.micros) * 1000 * @slowdown, since: @nanos })
+}
+
+fn Chip.suspend(edit self) {
+  if not @model.can_suspend { panic("a chip that can't suspend was told to") }
+  :erasing(erasure) = @state else return
+  run = @nanos - erasure.since
+  progress = if run >= Int(@model.min_run) * 1000 { run } else { 0 }
+  @state = :stopping(Erasure { ..erasure, left: erasure.left - progress, since: @nanos })
+  @suspensions += 1
+}
+
+fn Chip.resume(edit self) {
+  :suspended(erasure) = @state else return
+  @state = :erasing(Erasure { ..erasure, since: @nanos })
+}
+
+fn address_in(command: [u8], size: Int) -> Int {
+  if command.size != 1 + size { panic("an address had the wrong number of bytes") }
+  var address = 0
+  for byte in command[1..] { address = address * 256 + byte }
+  address
+}
