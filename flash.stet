@@ -2,15 +2,70 @@
 
 pub module
 
+import ./board { Board, Micros }
+import ./commands
 import ./parameters
+import ./problem
 
+pub type Problem = problem.Problem
+pub type Flaw = parameters.Flaw
+pub type Parameters = parameters.Parameters
+pub type BlockSize = parameters.BlockSize
 pub type Erase = parameters.Erase
-
 pub type Suspend = parameters.Suspend
-
 pub type Timing = parameters.Timing
 
-pub type BlockSize = parameters.BlockSize
+pub data Options {
+  // The longest pause, in microseconds, between two looks at a busy chip.
+  poll_interval: Micros = 50,
+  // How long `probe` waits for work that began before a reset. The chip can't be asked how long
+  // that may take until it has finished.
+  startup_wait: Micros = 300_000_000,
+}
 
-pub type Parameters = parameters.Parameters
-pub type Flaw = parameters.Flaw
+// It's unique because a copy wouldn't know what the original had told the chip to do.
+pub unique type Driver { pub readonly chip: Parameters }
+
+// Asks the chip to describe itself, and returns a driver for it.
+pub fn probe(options: Options = Options {}) -> Driver fails Problem uses board.Board {
+  finish_earlier_work(options)
+  Driver { chip: read_parameters() }
+}
+
+// Fills `out` with the bytes from `address` on.
+pub fn Driver.read(edit self, address: Int, edit out: [u8]) fails Problem uses board.Board {
+  check_range(@chip, address, out.size)
+  if not out.is_empty() { commands.read_data(@chip, address, edit out) }
+}
+
+fn check_range(chip: Parameters, address: Int, size: Size) {
+  if not 0 <= address <= chip.capacity - size { fail Problem.out_of_range }
+}
+
+// The processor may have been reset while the chip was busy, or had an erase suspended.
+fn finish_earlier_work(options: Options) {
+  start = Board.now()
+  loop {
+    waited = Board.now() - start
+    match commands.status() {
+      :ready => return
+      :suspended => commands.resume()
+      :busy => {}
+    }
+
+    if waited > options.startup_wait { fail Problem.timed_out }
+    Board.pause(options.poll_interval)
+  }
+}
+
+fn read_parameters() -> Parameters {
+  {
+    var bytes = List.filled(parameters.header_size, u8(0))
+    commands.read_table(edit bytes)
+    bytes.grow_to(parameters.table_size(bytes), 0)
+    commands.read_table(edit bytes)
+    parameters.parse(bytes)
+  } catch Flaw(flaw) {
+    fail Problem.bad_table(flaw)
+  }
+}

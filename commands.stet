@@ -1,0 +1,56 @@
+// The chip's commands, as they go over the bus. Nothing here waits for the chip.
+
+import ./board { Board }
+import ./opcodes
+import ./parameters { Parameters }
+import ./problem { Problem }
+
+const busy_bit: u8 = 1
+const writes_enabled_bit: u8 = 2
+const suspended_bit: u8 = 4
+
+pub type Status = ready | busy | suspended
+
+pub fn status() -> Status {
+  bits = status_bits()
+  if (bits & busy_bit) != 0 { return :busy }
+  if (bits & suspended_bit) != 0 { :suspended } else { :ready }
+}
+
+fn status_bits() -> u8 {
+  var answer = [u8(0)]
+  receive([opcodes.read_status], edit answer)
+
+  // A bus that nothing drives reads as all ones, which would otherwise look like a busy chip.
+  if answer[0] > (busy_bit | writes_enabled_bit | suspended_bit) { fail Problem.no_answer }
+  answer[0]
+}
+
+pub fn read_table(edit out: [u8]) { receive([opcodes.read_table, 0, 0, 0], edit out) }
+
+pub fn read_data(chip: Parameters, address: Int, edit out: [u8]) {
+  command = addressed(chip, opcodes.read_data, address)
+  receive(command[..1 + chip.address_size], edit out)
+}
+
+pub fn resume() { send([opcodes.resume], []) }
+
+// Returns an opcode and then an address. If that takes three bytes, the last byte is spare.
+fn addressed(chip: Parameters, opcode: u8, address: Int) -> [u8; 5] {
+  require 0 <= address < chip.capacity
+
+  bytes = u32(address).be_bytes()
+  if chip.address_size == 4 {
+    [opcode, bytes[0], bytes[1], bytes[2], bytes[3]]
+  } else {
+    [opcode, bytes[1], bytes[2], bytes[3], 0]
+  }
+}
+
+fn send(command: [u8], data: [u8]) {
+  Board.send(command, data) catch _ { fail Problem.bus_error }
+}
+
+fn receive(command: [u8], edit data: [u8]) {
+  Board.receive(command, edit data) catch _ { fail Problem.bus_error }
+}

@@ -1,0 +1,15 @@
+import ./parameters { Flaw }
+
+pub type Problem = bus_error | no_answer | bad_table(Flaw) | out_of_range | timed_out
+
+pub Problem is Shown {
+  fn text(self) -> Text {
+    match self {
+      :bus_error => "a transfer on the flash chip's bus failed"
+      :no_answer => "no flash chip answers"
+      :bad_table(flaw) => "the flash chip's parameter table was refused, as {flaw.description}"
+      :out_of_range => "the range isn't inside the flash chip"
+      :timed_out => "the flash chip stayed busy for too long"
+    }
+  }
+}
