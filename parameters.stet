@@ -35,6 +35,13 @@ pub type Parameters {
   claim @erases.size > 0 and @erases[0].size == @sector_size
   claim every erase in @erases { not opcodes.is_reserved(erase.opcode) }
 
+pub fn Parameters.largest_block(self) -> BlockSize { @erases[@erases.size - 1].size }
+
+// Returns the command that erases this many sectors at once, if the chip has one.
+pub fn Parameters.erase_of(self, sectors: Int) -> Erase? {
+  @erases.first_where(erase => erase.size / @sector_size == sectors)
+}
+
 // Why a parameter table was refused.
 pub table Flaw      | description: Str {
   no_signature      | "it doesn't begin with NORP"
