@@ -2,7 +2,7 @@
 
 import ./board { Board }
 import ./opcodes
-import ./parameters { Parameters }
+import ./parameters { Erase, Parameters }
 import ./problem { Problem }
 
 const busy_bit: u8 = 1
@@ -31,6 +31,22 @@ pub fn read_table(edit out: [u8]) { receive([opcodes.read_table, 0, 0, 0], edit 
 pub fn read_data(chip: Parameters, address: Int, edit out: [u8]) {
   command = addressed(chip, opcodes.read_data, address)
   receive(command[..1 + chip.address_size], edit out)
+}
+
+// This has to come before each program or erase.
+pub fn enable_writes() {
+  send([opcodes.enable_writes], [])
+  if (status_bits() & writes_enabled_bit) == 0 { fail Problem.write_protected }
+}
+
+pub fn program(chip: Parameters, address: Int, data: [u8]) {
+  command = addressed(chip, opcodes.program, address)
+  send(command[..1 + chip.address_size], data)
+}
+
+pub fn erase(chip: Parameters, kind: Erase, address: Int) {
+  command = addressed(chip, kind.opcode, address)
+  send(command[..1 + chip.address_size], [])
 }
 
 pub fn resume() { send([opcodes.resume], []) }

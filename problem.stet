@@ -1,6 +1,12 @@
 import ./parameters { Flaw }
 
-pub type Problem = bus_error | no_answer | bad_table(Flaw) | out_of_range | timed_out
+pub type Problem =
+  | bus_error
+  | no_answer
+  | bad_table(Flaw)
+  | out_of_range
+  | timed_out
+  | write_protected
 
 pub Problem is Shown {
   fn text(self) -> Text {
@@ -10,6 +16,7 @@ pub Problem is Shown {
       :bad_table(flaw) => "the flash chip's parameter table was refused, as {flaw.description}"
       :out_of_range => "the range isn't inside the flash chip"
       :timed_out => "the flash chip stayed busy for too long"
+      :write_protected => "the flash chip is write-protected"
     }
   }
 }
