@@ -2,10 +2,13 @@
 
 pub module
 
+import ./activity { Activity }
 import ./board { Board, Micros }
 import ./commands
 import ./parameters
+import ./job { Job }
 import ./problem
+import ./updater { Workspace }
 
 pub type Problem = problem.Problem
 pub type Flaw = parameters.Flaw
@@ -21,21 +24,33 @@ pub data Options {
   // How long `probe` waits for work that began before a reset. The chip can't be asked how long
   // that may take until it has finished.
   startup_wait: Micros = 300_000_000,
+  // The most bytes that `probe` may allocate, since the chip's table decides how many it needs.
+  max_memory: Size = 1 << 20,
 }
 
 // It's unique because a copy wouldn't know what the original had told the chip to do.
-pub unique type Driver { pub readonly chip: Parameters }
+pub unique type Driver { pub readonly chip: Parameters, activity: Activity, workspace: Workspace }
 
 // Asks the chip to describe itself, and returns a driver for it.
 pub fn probe(options: Options = Options {}) -> Driver fails Problem uses board.Board {
   finish_earlier_work(options)
-  Driver { chip: read_parameters() }
+  chip = read_parameters()
+  workspace = Workspace.new(chip, options.max_memory)
+  Driver { chip, activity: Activity.new(options.poll_interval), workspace }
 }
 
 // Fills `out` with the bytes from `address` on.
 pub fn Driver.read(edit self, address: Int, edit out: [u8]) fails Problem uses board.Board {
   check_range(@chip, address, out.size)
+  @activity.finish()
   if not out.is_empty() { commands.read_data(@chip, address, edit out) }
+}
+
+// Makes the chip hold `data` from `address` on, and leaves every other byte as it was.
+pub fn Driver.update(edit self, address: Int, data: [u8]) fails Problem uses board.Board {
+  check_range(@chip, address, data.size)
+  @activity.finish()
+  @workspace.run(edit @activity, Job { chip: @chip, address, data })
 }
 
 fn check_range(chip: Parameters, address: Int, size: Size) {

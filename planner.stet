@@ -8,6 +8,7 @@ import ./parameters { Parameters }
 pub data Sector {
   // Whether a bit has to go from 0 to 1.
   needs_erase: Bool = false,
+  is_changed: Bool = false,
   // How many more program commands it takes if it's erased anyway, to put back what was right.
   extra_programs: u32 = 0,
 }

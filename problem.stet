@@ -7,6 +7,8 @@ pub type Problem =
   | out_of_range
   | timed_out
   | write_protected
+  | mismatch(Int)
+  | needs_memory(Int)
 
 pub Problem is Shown {
   fn text(self) -> Text {
@@ -17,6 +19,8 @@ pub Problem is Shown {
       :out_of_range => "the range isn't inside the flash chip"
       :timed_out => "the flash chip stayed busy for too long"
       :write_protected => "the flash chip is write-protected"
+      :mismatch(address) => "the flash chip's byte at 0x{address.hex(6)} read back wrong"
+      :needs_memory(bytes) => "the flash chip needs {bytes} bytes, which is more than max_memory"
     }
   }
 }

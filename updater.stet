@@ -1,0 +1,131 @@
+// Carries out an update. For each of the chip's largest blocks, it surveys the sectors that the
+// range touches, has their erases planned, and follows the plan.
+
+import ./activity { Activity }
+import ./job { Job, is_blank, next_boundary }
+import ./parameters { Parameters }
+import ./planner { Sector, Survey }
+import ./problem { Problem }
+
+// The size of a Sector and of an item of the plan.
+const notes_per_sector = 16
+
+// All the memory that an update needs. `scratch` is the size of a sector, and the other lists have
+// an item for each sector of the largest block.
+pub type Workspace { scratch: List<u8>, sectors: List<Sector>, plan: List<Size> }
+
+pub fn Workspace.new(chip: Parameters, max_memory: Size) -> Workspace {
+  count = chip.largest_block() / chip.sector_size
+  needed = chip.sector_size + count * notes_per_sector
+  if needed > max_memory { fail Problem.needs_memory(needed) }
+
+  Workspace {
+    scratch: List.filled(chip.sector_size, 0),
+    sectors: List.filled(count, Sector {}),
+    plan: List.filled(count, 0),
+  }
+}
+
+pub fn Workspace.run(edit self, edit activity: Activity, job: Job) {
+  var at = job.address
+  while at < job.end() {
+    stop = next_boundary(at, job.chip.largest_block(), job.end())
+    @update_block(edit activity, job, at, stop)
+    at = stop
+  }
+}
+
+// Updates the part of the range that's inside one of the largest blocks.
+fn Workspace.update_block(edit self, edit activity: Activity, job: Job, start: Int, end: Int) {
+  size = job.chip.sector_size
+  base = start - start % size
+  count = (end - base).ceil_div(size)
+  survey_sectors(job, base, edit @sectors[..count])
+  survey = Survey {
+    first: base % job.chip.largest_block() / size,
+    sectors: @sectors[..count],
+    can_erase_all: count * size - (end - start) <= size,
+  }
+
+  _ = planner.choose(job.chip, survey, edit @plan[..count])
+
+  var index = 0
+  while index < count {
+    address = base + index * size
+    span = @plan[index]
+    if span > 0 {
+      @rewrite(edit activity, job, address, span)
+    } else if @sectors[index].is_changed {
+      (from, to) = (max(address, start), min(address + size, end))
+      may_match = @sectors[index].extra_programs > 0
+      job.write(edit activity, from, job.data_in(from, to), may_match)
+    }
+
+    index += max(span, 1)
+  }
+}
+
+fn survey_sectors(job: Job, base: Int, edit sectors: [Sector]) {
+  size = job.chip.sector_size
+  for index in 0..sectors.size {
+    address = base + index * size
+    sectors[index] = survey_sector(job, max(address, job.address), min(address + size, job.end()))
+  }
+
+  // Neighbors only have to be programmed again after an erase, so otherwise they aren't read.
+  if not sectors.any(sector => sector.needs_erase) { return }
+  if not sectors[0].needs_erase {
+    sectors[0].extra_programs += used_pages(job, base, job.address)
+  }
+
+  last = sectors.size - 1
+  if not sectors[last].needs_erase {
+    sectors[last].extra_programs += used_pages(job, job.end(), base + sectors.size * size)
+  }
+}
+
+// Looks at the part of the range that's inside one sector.
+fn survey_sector(job: Job, start: Int, end: Int) -> Sector {
+  var sector = Sector {}, at = start
+  while at < end {
+    stop = next_boundary(at, job.chip.page_size, end)
+    wanted = job.data_in(at, stop)
+    match job.compare(at, wanted) {
+      :set_bits => return Sector { needs_erase: true, is_changed: true }
+      :clear_bits => sector.is_changed = true
+      :nothing => if not is_blank(wanted) { sector.extra_programs += 1 }
+    }
+
+    at = stop
+  }
+
+  sector
+}
+
+// Counts the pages that aren't blank between two addresses.
+fn used_pages(job: Job, start: Int, end: Int) -> u32 {
+  var count: u32 = 0, at = start
+  while at < end {
+    stop = next_boundary(at, job.chip.page_size, end)
+    if not job.is_blank_at(at, stop - at) { count += 1 }
+    at = stop
+  }
+
+  count
+}
+
+// Erases a block, and fills it with its old neighbors and its new data.
+fn Workspace.rewrite(edit self, edit activity: Activity, job: Job, block: Int, span: Int) {
+  kind = job.chip.erase_of(span) else panic("a plan only has erases that the chip does")
+  (start, end) = (max(block, job.address), min(block + kind.size, job.end()))
+  head_size = start - block
+  saved_size = kind.size - (end - start)
+  job.save(block, edit @scratch[..head_size])
+  job.save(end, edit @scratch[head_size..saved_size])
+
+  // The neighbors go back first, to shorten the time in which a power cut would lose them.
+  job.erase(edit activity, kind, block)
+  job.write(edit activity, block, @scratch[..head_size])
+  job.write(edit activity, end, @scratch[head_size..saved_size])
+  job.write(edit activity, start, job.data_in(start, end))
+}
