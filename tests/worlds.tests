@@ -1,0 +1,70 @@
+// Small chips of every shape, and updates for them, made from a generator of random numbers.
+
+import random { Rng }
+import flash/simulator { Chip, EraseCommand, Model }
+
+pub data Update { address: Int, data: List<u8> }
+
+// Its times needn't be sensible, so a larger erase may be quicker or far slower than its parts.
+pub fn any_chip(edit rng: Rng) -> Chip {
+  page_size = 1 << rng.below(4)
+  sector_size = page_size << rng.below(3)
+  var erases = List<EraseCommand>()
+  for level in 0..6 {
+    if level == 0 or rng.chance(0.5) {
+      micros = u32(rng.below(20 + 10 * (1 << level)) * 10)
+      erases.push(EraseCommand { opcode: u8(0x20 + level), size: sector_size << level, micros })
+    }
+  }
+
+  rng.shuffle(edit erases)
+  model = Model {
+    capacity: sector_size * 32,
+    page_size,
+    address_size: u8(3 + rng.below(2)),
+    program_micros: u16(rng.below(6) * 10),
+    can_suspend: rng.chance(0.8),
+    suspend_latency: u16(rng.below(20)),
+    min_run: u16(rng.below(40)),
+    erases,
+  }
+
+  var chip = Chip.new(model)
+  for page in 0..chip.memory.size by page_size {
+    if rng.chance(0.7) {
+      chip.memory[page..page + page_size].copy_from(rng.bytes(page_size))
+    }
+  }
+
+  chip
+}
+
+// Ranges often end near a large block's edge, and have runs that are the same, have bits cleared,
+// are blank or are new.
+pub fn any_update(edit rng: Rng, memory: [u8]) -> Update {
+  (a, b) = (any_address(edit rng, memory.size), any_address(edit rng, memory.size))
+  var data = copy memory[min(a, b)..max(a, b)], kind = 0
+  kinds = 2 + rng.below(3)
+  for edit byte in data {
+    if rng.below(memory.size) < 32 { kind = rng.below(kinds) }
+    match kind {
+      0 => {}
+      1 => byte &= u8(rng.below(256))
+      2 => byte = u8(rng.below(256))
+      else => byte = 0xff
+    }
+  }
+
+  Update { address: min(a, b), data }
+}
+
+pub fn any_address(edit rng: Rng, capacity: Int) -> Int {
+  if rng.chance(0.3) { return rng.below(capacity + 1) }
+  sector_size = capacity / 32
+  near_edge = rng.below(5) * capacity / 4 + rng.below(2 * sector_size + 1) - sector_size
+  near_edge.clamp(0, capacity)
+}
+
+pub fn Update.applied_to(self, memory: [u8]) -> List<u8> {
+  concat([memory[..@address], @data, memory[@address + @data.size..]])
+}
