@@ -1,11 +1,14 @@
-// Starts programs and erases, and keeps track of the one that the chip may be busy with.
+// Starts programs and erases, keeps track of the one that the chip may be busy with, and fits reads
+// in around it.
 
 import ./board { Board, Micros }
 import ./commands
-import ./parameters { Erase, Parameters, Timing }
+import ./parameters { Erase, Parameters, Suspend, Timing }
 import ./problem { Problem }
+import ./stopwatch { Stopwatch }
 
-type Work { timing: Timing, since: Micros? = none }
+// `suspend` is none for work that a read has to wait for.
+type Work { timing: Timing, suspend: Suspend?, watch: Stopwatch }
 
 pub type Activity { poll_interval: Micros, work: Work? = none }
 
@@ -14,30 +17,39 @@ pub fn Activity.new(poll_interval: Micros) -> Activity { Activity { poll_interva
 // Writes have to be enabled first, as they do for an erase.
 pub fn Activity.start_program(edit self, chip: Parameters, address: Int, data: [u8]) {
   // This is noted before it's sent, since a transfer that fails may still have arrived.
-  @work = Work { timing: chip.program }
+  @work = Work { timing: chip.program, suspend: none, watch: Stopwatch.new(Board.now()) }
   commands.program(chip, address, data)
 }
 
 pub fn Activity.start_erase(edit self, chip: Parameters, kind: Erase, address: Int) {
-  @work = Work { timing: kind.timing }
+  is_long = chip.suspend is some(rules) and kind.timing.typical > rules.latency
+  suspend = if is_long { chip.suspend } else { none }
+  @work = Work { timing: kind.timing, suspend, watch: Stopwatch.new(Board.now()) }
   commands.erase(chip, kind, address)
 }
 
-// Returns whether the chip has finished. The work is timed from the first poll, so that a slow bus
-// doesn't count against the chip.
+// Returns whether the chip has finished, and resumes it if it's suspended. The work is timed from
+// the first poll, so that a slow bus doesn't count against the chip.
 pub fn Activity.poll(edit self) -> Bool {
   edit work = @work else return true
 
   // The clock is read first, or an interrupt after the status could make finished work look late.
   now = Board.now()
-  if commands.status() is :ready {
-    @work = none
-    return true
+  match commands.status() {
+    :ready => {
+      @work = none
+      return true
+    }
+    :suspended => {
+      commands.resume()
+      work.watch.resume(Board.now())
+    }
+    :busy => {
+      if work.watch.elapsed(now) > work.timing.longest { fail Problem.timed_out }
+      if not work.watch.is_running { work.watch.resume(now) }
+    }
   }
 
-  since = work.since else now
-  work.since = since
-  if now - since > work.timing.longest { fail Problem.timed_out }
   false
 }
 
@@ -50,4 +62,38 @@ pub fn Activity.pause(self) {
 
 pub fn Activity.finish(edit self) {
   while not @poll() { @pause() }
+}
+
+// Reads as soon as the chip's work allows. The bytes mustn't be in a block that's being erased.
+pub fn Activity.read_urgently(edit self, chip: Parameters, address: Int, edit out: [u8]) {
+  @make_way()
+  commands.read_data(chip, address, edit out)
+
+  // The erase is resumed at once, since the caller may never stop reading. If the read failed, the
+  // next poll resumes it.
+  _ = @poll()
+}
+
+// Waits until the chip has finished or is suspended.
+fn Activity.make_way(edit self) {
+  while not @poll() {
+    if edit @work is some(work) and work.suspend is some(rules) {
+      now = Board.now()
+      if work.watch.try_suspend(now, rules.min_run) { return suspend_within(rules.latency) }
+      Board.pause(min(@poll_interval, work.watch.time_owed(now, rules.min_run)))
+    } else {
+      @pause()
+    }
+  }
+}
+
+fn suspend_within(latency: u16) {
+  commands.suspend()
+  start = Board.now()
+  loop {
+    waited = Board.now() - start
+    if commands.status() is not :busy { return }
+    if waited > latency { fail Problem.timed_out }
+    Board.pause(Int(latency) / 8 + 1)
+  }
 }

@@ -1,5 +1,6 @@
 import ./fixtures { used_chip }
 import ./parameters
+import ./simulator { Chip, Model }
 
 with Board = used_chip()
 
@@ -46,4 +47,68 @@ test "a chip that takes longer times out, and can still be waited for" {
 test "a write-protected chip is noticed before it's written to" {
   Board.is_write_protected = true
   expect erasing() fails :write_protected
+}
+
+// Makes an urgent read from the second sector, and returns how long it took.
+fn Activity.time_read(edit self, size: Size) -> Int {
+  var out = List.filled(size, u8(0))
+  start = Board.now()
+  @read_urgently(chip(), 4096, edit out)
+  expect out == Board.memory[4096..4096 + size]
+  Board.now() - start
+}
+
+fn is_first_sector_blank() -> Bool { Board.memory[..4096].all(byte => byte == 0xff) }
+
+fn Activity.read_until_erased(edit self, size: Size) {
+  while not is_first_sector_blank() { _ = @time_read(size) }
+}
+
+test "a read suspends an erase, which goes on by itself afterward" {
+  var activity = erasing()
+  _ = activity.poll()
+  Board.pause(1000)
+  expect activity.time_read(16) < 30 and Board.suspensions == 1
+  Board.pause(44_000)
+  expect is_first_sector_blank()
+}
+
+test "endless reads, large or small, leave an erase half of the time" {
+  size = each(1, 256, 4096, 100_000)
+  var activity = erasing()
+  while not is_first_sector_blank() {
+    _ = activity.time_read(size)
+    expect Board.now() < 2 * 45_000 + 2 * (size * 160 / 1000 + 30)
+  }
+
+  expect Board.suspensions > 1
+}
+
+test "time that's spent suspended doesn't count toward a timeout" {
+  Board.slowdown = 10
+  var activity = erasing()
+  activity.read_until_erased(4096)
+  expect Board.now() > 800_000
+}
+
+test "endless reads don't hide a chip that's too slow" {
+  Board.slowdown = 1000
+  var activity = erasing()
+  expect activity.read_until_erased(4096) fails :timed_out
+  expect Board.now() < 910_000
+}
+
+test "a read waits for a program" {
+  var activity = Activity.new(50)
+  commands.enable_writes()
+  activity.start_program(chip(), 5, [0])
+  expect 700 <= activity.time_read(1) < 730 and Board.suspensions == 0
+}
+
+test "a read waits for an erase that can't be suspended, or is over as soon" {
+  model = each(Model { can_suspend: false }, Model { suspend_latency: 45_000 })
+  with Board = Chip.new(model) {
+    var activity = erasing()
+    expect 45_000 <= activity.time_read(1) < 45_060 and Board.suspensions == 0
+  }
 }

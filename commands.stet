@@ -49,7 +49,14 @@ pub fn erase(chip: Parameters, kind: Erase, address: Int) {
   send(command[..1 + chip.address_size], [])
 }
 
-pub fn resume() { send([opcodes.resume], []) }
+pub fn suspend() { send([opcodes.suspend], []) }
+
+pub fn resume() {
+  send([opcodes.resume], [])
+
+  // Suspended time isn't counted toward a timeout, so such a chip would be waited for forever.
+  if status() is :suspended { fail Problem.no_answer }
+}
 
 // Returns an opcode and then an address. If that takes three bytes, the last byte is spare.
 fn addressed(chip: Parameters, opcode: u8, address: Int) -> [u8; 5] {

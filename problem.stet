@@ -14,7 +14,7 @@ pub Problem is Shown {
   fn text(self) -> Text {
     match self {
       :bus_error => "a transfer on the flash chip's bus failed"
-      :no_answer => "no flash chip answers"
+      :no_answer => "no flash chip answers, or its status makes no sense"
       :bad_table(flaw) => "the flash chip's parameter table was refused, as {flaw.description}"
       :out_of_range => "the range isn't inside the flash chip"
       :timed_out => "the flash chip stayed busy for too long"
