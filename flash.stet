@@ -8,8 +8,10 @@ import ./commands
 import ./parameters
 import ./job { Job }
 import ./problem
+import ./reader { check_range }
 import ./updater { Workspace }
 
+pub type Reader = reader.Reader
 pub type Problem = problem.Problem
 pub type Flaw = parameters.Flaw
 pub type Parameters = parameters.Parameters
@@ -48,13 +50,16 @@ pub fn Driver.read(edit self, address: Int, edit out: [u8]) fails Problem uses b
 
 // Makes the chip hold `data` from `address` on, and leaves every other byte as it was.
 pub fn Driver.update(edit self, address: Int, data: [u8]) fails Problem uses board.Board {
-  check_range(@chip, address, data.size)
-  @activity.finish()
-  @workspace.run(edit @activity, Job { chip: @chip, address, data })
+  @update_with_reads(address, data, _ => {})
 }
 
-fn check_range(chip: Parameters, address: Int, size: Size) {
-  if not 0 <= address <= chip.capacity - size { fail Problem.out_of_range }
+// Updates as `update` does, and keeps calling `on_turn`, which can make urgent reads. That has to
+// handle its own failures, since an update that stopped halfway would leave neighbors erased.
+pub fn Driver.update_with_reads(edit self, address: Int, data: [u8], on_turn: fn(edit Reader))
+    fails Problem uses board.Board {
+  check_range(@chip, address, data.size)
+  @activity.finish()
+  @workspace.run(edit @activity, Job { chip: @chip, address, data }, on_turn)
 }
 
 // The processor may have been reset while the chip was busy, or had an erase suspended.

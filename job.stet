@@ -1,15 +1,24 @@
-// An update that's under way, and the passes over the chip that it's made of.
+// An update that's under way, and the passes over the chip that it's made of. Each pass calls
+// `on_turn` after every chunk that it reads, and after every poll of a busy chip.
 
 import ./activity { Activity }
 import ./commands
 import ./parameters { Erase, Parameters }
 import ./problem { Problem }
+import ./reader { Reader, take_turn }
 
 // The chip is read through a buffer of this size on the stack, so as to leave the scratch memory
 // free for neighbors.
 const chunk_size = 256
 
-pub data Job { chip: read Parameters, address: Int, data: [u8] }
+pub data Job {
+  chip: read Parameters,
+  address: Int,
+  data: [u8],
+  // The neighbors just before and after the range, while their block is being rewritten.
+  head: [u8] = [],
+  tail: [u8] = [],
+}
 
 // What it takes to turn the bytes on the chip into the ones that are wanted.
 pub type Change = nothing | clear_bits | set_bits
@@ -29,27 +38,42 @@ pub fn is_blank(bytes: [u8]) -> Bool { bytes.all(byte => byte == 0xff) }
 // Shows `matches` each chunk from `address` on, with its offset, and returns false if one doesn't.
 fn Job.all_chunks(
   self,
+  edit activity: Activity,
   address: Int,
   size: Int,
+  on_turn: fn(edit Reader),
   matches: fn(Int, [u8]) -> Bool fails Problem,
 ) -> Bool {
   var buffer = [u8(0); chunk_size]
   for offset in 0..size by chunk_size {
     length = min(chunk_size, size - offset)
     commands.read_data(@chip, address + offset, edit buffer[..length])
+    take_turn(self, edit activity, on_turn)
     if not matches(offset, buffer[..length]) { return false }
   }
 
   true
 }
 
-pub fn Job.is_blank_at(self, address: Int, size: Int) -> Bool {
-  @all_chunks(address, size, (_, found) => is_blank(found))
+pub fn Job.is_blank_at(
+  self,
+  edit activity: Activity,
+  address: Int,
+  size: Int,
+  on_turn: fn(edit Reader),
+) -> Bool {
+  @all_chunks(edit activity, address, size, on_turn, (_, found) => is_blank(found))
 }
 
-pub fn Job.compare(self, address: Int, wanted: [u8]) -> Change {
+pub fn Job.compare(
+  self,
+  edit activity: Activity,
+  address: Int,
+  wanted: [u8],
+  on_turn: fn(edit Reader),
+) -> Change {
   var change = Change.nothing
-  _ = @all_chunks(address, wanted.size, (offset, found) => {
+  _ = @all_chunks(edit activity, address, wanted.size, on_turn, (offset, found) => {
     part = wanted[offset..offset + found.size]
     if found != part {
       change = if sets_bits(found, part) { :set_bits } else { :clear_bits }
@@ -69,8 +93,14 @@ fn sets_bits(found: [u8], wanted: [u8]) -> Bool {
   bits != 0
 }
 
-pub fn Job.verify(self, address: Int, wanted: [u8]) {
-  _ = @all_chunks(address, wanted.size, (offset, found) => {
+pub fn Job.verify(
+  self,
+  edit activity: Activity,
+  address: Int,
+  wanted: [u8],
+  on_turn: fn(edit Reader),
+) {
+  _ = @all_chunks(edit activity, address, wanted.size, on_turn, (offset, found) => {
     part = wanted[offset..offset + found.size]
     if found != part {
       fail Problem.mismatch(address + offset + found.common_prefix(part).size)
@@ -81,19 +111,38 @@ pub fn Job.verify(self, address: Int, wanted: [u8]) {
 }
 
 // Copies bytes from the chip, and reads them again, since this will soon be the only copy.
-pub fn Job.save(self, address: Int, edit out: [u8]) {
-  _ = @all_chunks(address, out.size, (offset, found) => {
+pub fn Job.save(
+  self,
+  edit activity: Activity,
+  address: Int,
+  edit out: [u8],
+  on_turn: fn(edit Reader),
+) {
+  _ = @all_chunks(edit activity, address, out.size, on_turn, (offset, found) => {
     out[offset..offset + found.size].copy_from(found)
     true
   })
 
-  @verify(address, out)
+  @verify(edit activity, address, out, on_turn)
 }
 
-pub fn Job.erase(self, edit activity: Activity, kind: Erase, address: Int) {
+fn Job.wait(self, edit activity: Activity, on_turn: fn(edit Reader)) {
+  while not activity.poll() {
+    take_turn(self, edit activity, on_turn)
+    activity.pause()
+  }
+}
+
+pub fn Job.erase(
+  self,
+  edit activity: Activity,
+  kind: Erase,
+  address: Int,
+  on_turn: fn(edit Reader),
+) {
   commands.enable_writes()
   activity.start_erase(@chip, kind, address)
-  activity.finish()
+  @wait(edit activity, on_turn)
 }
 
 // Programs bytes that need no bit set, a page at a time, and verifies them. A page that's to be
@@ -103,21 +152,22 @@ pub fn Job.write(
   edit activity: Activity,
   address: Int,
   bytes: [u8],
+  on_turn: fn(edit Reader),
   may_match: Bool = false,
 ) {
   var at = address
   while at < address + bytes.size {
     stop = next_boundary(at, @chip.page_size, address + bytes.size)
     page = bytes[at - address..stop - address]
-    is_right = may_match and @compare(at, page) is :nothing
+    is_right = may_match and @compare(edit activity, at, page, on_turn) is :nothing
     if not is_right {
       if not is_blank(page) {
         commands.enable_writes()
         activity.start_program(@chip, at, page)
-        activity.finish()
+        @wait(edit activity, on_turn)
       }
 
-      @verify(at, page)
+      @verify(edit activity, at, page, on_turn)
     }
 
     at = stop

@@ -6,6 +6,7 @@ import ./job { Job, is_blank, next_boundary }
 import ./parameters { Parameters }
 import ./planner { Sector, Survey }
 import ./problem { Problem }
+import ./reader { Reader }
 
 // The size of a Sector and of an item of the plan.
 const notes_per_sector = 16
@@ -26,21 +27,28 @@ pub fn Workspace.new(chip: Parameters, max_memory: Size) -> Workspace {
   }
 }
 
-pub fn Workspace.run(edit self, edit activity: Activity, job: Job) {
+pub fn Workspace.run(edit self, edit activity: Activity, job: Job, on_turn: fn(edit Reader)) {
   var at = job.address
   while at < job.end() {
     stop = next_boundary(at, job.chip.largest_block(), job.end())
-    @update_block(edit activity, job, at, stop)
+    @update_block(edit activity, job, at, stop, on_turn)
     at = stop
   }
 }
 
 // Updates the part of the range that's inside one of the largest blocks.
-fn Workspace.update_block(edit self, edit activity: Activity, job: Job, start: Int, end: Int) {
+fn Workspace.update_block(
+  edit self,
+  edit activity: Activity,
+  job: Job,
+  start: Int,
+  end: Int,
+  on_turn: fn(edit Reader),
+) {
   size = job.chip.sector_size
   base = start - start % size
   count = (end - base).ceil_div(size)
-  survey_sectors(job, base, edit @sectors[..count])
+  survey_sectors(edit activity, job, base, edit @sectors[..count], on_turn)
   survey = Survey {
     first: base % job.chip.largest_block() / size,
     sectors: @sectors[..count],
@@ -54,43 +62,67 @@ fn Workspace.update_block(edit self, edit activity: Activity, job: Job, start: I
     address = base + index * size
     span = @plan[index]
     if span > 0 {
-      @rewrite(edit activity, job, address, span)
+      @rewrite(edit activity, job, address, span, on_turn)
     } else if @sectors[index].is_changed {
       (from, to) = (max(address, start), min(address + size, end))
       may_match = @sectors[index].extra_programs > 0
-      job.write(edit activity, from, job.data_in(from, to), may_match)
+      job.write(edit activity, from, job.data_in(from, to), on_turn, may_match)
     }
 
     index += max(span, 1)
   }
 }
 
-fn survey_sectors(job: Job, base: Int, edit sectors: [Sector]) {
+fn survey_sectors(
+  edit activity: Activity,
+  job: Job,
+  base: Int,
+  edit sectors: [Sector],
+  on_turn: fn(edit Reader),
+) {
   size = job.chip.sector_size
   for index in 0..sectors.size {
     address = base + index * size
-    sectors[index] = survey_sector(job, max(address, job.address), min(address + size, job.end()))
+    sectors[index] = survey_sector(
+      edit activity,
+      job,
+      max(address, job.address),
+      min(address + size, job.end()),
+      on_turn,
+    )
   }
 
   // Neighbors only have to be programmed again after an erase, so otherwise they aren't read.
   if not sectors.any(sector => sector.needs_erase) { return }
   if not sectors[0].needs_erase {
-    sectors[0].extra_programs += used_pages(job, base, job.address)
+    sectors[0].extra_programs += used_pages(edit activity, job, base, job.address, on_turn)
   }
 
   last = sectors.size - 1
   if not sectors[last].needs_erase {
-    sectors[last].extra_programs += used_pages(job, job.end(), base + sectors.size * size)
+    sectors[last].extra_programs += used_pages(
+      edit activity,
+      job,
+      job.end(),
+      base + sectors.size * size,
+      on_turn,
+    )
   }
 }
 
 // Looks at the part of the range that's inside one sector.
-fn survey_sector(job: Job, start: Int, end: Int) -> Sector {
+fn survey_sector(
+  edit activity: Activity,
+  job: Job,
+  start: Int,
+  end: Int,
+  on_turn: fn(edit Reader),
+) -> Sector {
   var sector = Sector {}, at = start
   while at < end {
     stop = next_boundary(at, job.chip.page_size, end)
     wanted = job.data_in(at, stop)
-    match job.compare(at, wanted) {
+    match job.compare(edit activity, at, wanted, on_turn) {
       :set_bits => return Sector { needs_erase: true, is_changed: true }
       :clear_bits => sector.is_changed = true
       :nothing => if not is_blank(wanted) { sector.extra_programs += 1 }
@@ -103,11 +135,17 @@ fn survey_sector(job: Job, start: Int, end: Int) -> Sector {
 }
 
 // Counts the pages that aren't blank between two addresses.
-fn used_pages(job: Job, start: Int, end: Int) -> u32 {
+fn used_pages(
+  edit activity: Activity,
+  job: Job,
+  start: Int,
+  end: Int,
+  on_turn: fn(edit Reader),
+) -> u32 {
   var count: u32 = 0, at = start
   while at < end {
     stop = next_boundary(at, job.chip.page_size, end)
-    if not job.is_blank_at(at, stop - at) { count += 1 }
+    if not job.is_blank_at(edit activity, at, stop - at, on_turn) { count += 1 }
     at = stop
   }
 
@@ -115,17 +153,25 @@ fn used_pages(job: Job, start: Int, end: Int) -> u32 {
 }
 
 // Erases a block, and fills it with its old neighbors and its new data.
-fn Workspace.rewrite(edit self, edit activity: Activity, job: Job, block: Int, span: Int) {
+fn Workspace.rewrite(
+  edit self,
+  edit activity: Activity,
+  job: Job,
+  block: Int,
+  span: Int,
+  on_turn: fn(edit Reader),
+) {
   kind = job.chip.erase_of(span) else panic("a plan only has erases that the chip does")
   (start, end) = (max(block, job.address), min(block + kind.size, job.end()))
   head_size = start - block
   saved_size = kind.size - (end - start)
-  job.save(block, edit @scratch[..head_size])
-  job.save(end, edit @scratch[head_size..saved_size])
+  job.save(edit activity, block, edit @scratch[..head_size], on_turn)
+  job.save(edit activity, end, edit @scratch[head_size..saved_size], on_turn)
+  held = Job { ..job, head: @scratch[..head_size], tail: @scratch[head_size..saved_size] }
 
   // The neighbors go back first, to shorten the time in which a power cut would lose them.
-  job.erase(edit activity, kind, block)
-  job.write(edit activity, block, @scratch[..head_size])
-  job.write(edit activity, end, @scratch[head_size..saved_size])
-  job.write(edit activity, start, job.data_in(start, end))
+  held.erase(edit activity, kind, block, on_turn)
+  held.write(edit activity, block, held.head, on_turn)
+  held.write(edit activity, end, held.tail, on_turn)
+  held.write(edit activity, start, job.data_in(start, end), on_turn)
 }

@@ -1,0 +1,59 @@
+// Reading in the middle of an update.
+
+pub module
+
+import ./activity { Activity }
+import ./job { Job }
+import ./parameters { Parameters }
+import ./problem
+import ./board
+
+pub type Flaw = parameters.Flaw
+
+pub type Problem = problem.Problem
+
+// An update lends this to its caller. It's unique because a read through a copy would suspend the
+// chip behind the update's back.
+pub unique type Reader { job: Job, activity: Activity }
+
+// Gives the caller a turn to read.
+internal fn take_turn(job: Job, edit activity: Activity, on_turn: fn(edit Reader)) {
+  var reader = Reader { job, activity }
+  on_turn(edit reader)
+  activity = reader.activity
+}
+
+// Fills `out` with the bytes from `address` on, as they will be once the update has succeeded.
+pub fn Reader.read(edit self, address: Int, edit out: [u8]) fails Problem uses board.Board {
+  check_range(@job.chip, address, out.size)
+
+  // All that's being erased or programmed is in memory, so the chip is only asked for the rest.
+  (held_start, held_end) = (@job.address - @job.head.size, @job.end() + @job.tail.size)
+  before = min(held_start - address, out.size)
+  if before > 0 {
+    @activity.read_urgently(@job.chip, address, edit out[..before])
+  }
+
+  after = max(held_end - address, 0)
+  if after < out.size {
+    @activity.read_urgently(@job.chip, address + after, edit out[after..])
+  }
+
+  overlay(address, edit out, held_start, @job.head)
+  overlay(address, edit out, @job.address, @job.data)
+  overlay(address, edit out, @job.end(), @job.tail)
+}
+
+internal fn check_range(chip: Parameters, address: Int, size: Size) {
+  if not 0 <= address <= chip.capacity - size { fail Problem.out_of_range }
+}
+
+// `out` stands for the bytes at `address`, and `held` for those at `held_address`. Copies the ones
+// that they share.
+internal fn overlay(address: Int, edit out: [u8], held_address: Int, held: [u8]) {
+  start = max(address, held_address)
+  end = min(address + out.size, held_address + held.size)
+  if start < end {
+    out[start - address..end - address].copy_from(held[start - held_address..end - held_address])
+  }
+}

@@ -1,0 +1,61 @@
+import ./board { Board }
+import ./fixtures { noise, used_chip }
+import ./flash
+
+with Board = used_chip()
+
+fn Reader.bytes_at(edit self, address: Int, size: Size) -> List<u8> {
+  var out = List.filled(size, u8(0))
+  @read(address, edit out) catch e { panic("a read failed: {e}") }
+  out
+}
+
+test "the range and its sector are read from memory during their erase" {
+  var driver = flash.probe(), expected = copy Board.memory[4096..8192], turns = 0
+  data = noise(100)
+  expected[904..1004].copy_from(data)
+  driver.update_with_reads(5000, data, (edit reader) => {
+    expect reader.bytes_at(4096, 4096) == expected
+    turns += 1
+  })
+
+  expect turns > 800 and Board.suspensions == 0
+}
+
+test "a request never waits long for its bytes during an erase" {
+  var driver = flash.probe(), last_answer = Board.now(), longest_gap = 0
+  driver.update_with_reads(0, List.filled(65_536, u8(0xff)), (edit reader) => {
+    expect reader.bytes_at(70_000, 16) == Board.memory[70_000..70_016]
+    longest_gap = max(longest_gap, Board.now() - last_answer)
+    last_answer = Board.now()
+  })
+
+  expect Board.suspensions > 1000 and longest_gap < 140
+}
+
+test "an erase finishes even if one turn never stops reading" {
+  var driver = flash.probe()
+  driver.update_with_reads(0, List.filled(4096, u8(0xff)), (edit reader) => {
+    while not Board.erased.is_empty() and Board.memory[0] != 0xff {
+      _ = reader.bytes_at(4096, 1024)
+      expect Board.now() < 91_000
+    }
+  })
+
+  expect Board.suspensions > 100
+}
+
+test "a long turn isn't taken for a timeout" {
+  var driver = flash.probe()
+  expect driver.update_with_reads(5000, noise(10), _ => Board.pause(60_000_000)) succeeds
+}
+
+test "a read outside the chip is refused, and the update goes on" {
+  var driver = flash.probe(), out = [u8(0); 2]
+  address = each(-1, (1 << 17) - 1, Int.max_value())
+  driver.update_with_reads(0, [0], (edit reader) => {
+    expect reader.read(address, edit out) fails :out_of_range
+  })
+
+  expect Board.memory[0] == 0
+}
