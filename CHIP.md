@@ -10,7 +10,7 @@ A command lasts for as long as the chip is selected. An address is sent with its
 |-|-|-|
 | `5A` | 3 address bytes | Sends the parameter table, from that offset. |
 | `05` | | Sends the status byte. |
-| `03` | an address | Sends the bytes from that address on. |
+| `03` | an address | Sends the bytes from that address on, no further than the chip's end. |
 | `06` | | Enables one program or erase, unless the chip is write-protected. |
 | `02` | an address and data | Programs the data, which has to lie within one page. |
 | from the table | a block's first address | Erases that block. |

@@ -46,6 +46,7 @@ pub fn Driver.read(edit self, address: Int, edit out: [u8]) fails Problem uses b
   check_range(@chip, address, out.size)
   @activity.finish()
   if not out.is_empty() { commands.read_data(@chip, address, edit out) }
+  @workspace.overlay_neighbors(address, edit out)
 }
 
 // Makes the chip hold `data` from `address` on, and leaves every other byte as it was.
@@ -58,9 +59,22 @@ pub fn Driver.update(edit self, address: Int, data: [u8]) fails Problem uses boa
 pub fn Driver.update_with_reads(edit self, address: Int, data: [u8], on_turn: fn(edit Reader))
     fails Problem uses board.Board {
   check_range(@chip, address, data.size)
+  if @needs_recovery() { fail Problem.needs_recovery }
   @activity.finish()
   @workspace.run(edit @activity, Job { chip: @chip, address, data }, on_turn)
 }
+
+// Returns whether an update failed while the driver had the only copy of some neighbors. Reads
+// still give their values, but updates are refused until `recover` or `abandon_recovery`.
+pub fn Driver.needs_recovery(self) -> Bool { @workspace.needs_recovery() }
+
+// Puts back any neighbors that a failed update left erased. It can be tried again if it fails.
+pub fn Driver.recover(edit self) fails Problem uses board.Board {
+  @workspace.recover(edit @activity, @chip)
+}
+
+// Gives those neighbors up for lost, so that a worn-out block doesn't stop all other updates.
+pub fn Driver.abandon_recovery(edit self) { @workspace.abandon_recovery() }
 
 // The processor may have been reset while the chip was busy, or had an erase suspended.
 fn finish_earlier_work(options: Options) {

@@ -133,6 +133,7 @@ fn Job.wait(self, edit activity: Activity, on_turn: fn(edit Reader)) {
   }
 }
 
+// Writes have to be enabled first.
 pub fn Job.erase(
   self,
   edit activity: Activity,
@@ -140,7 +141,6 @@ pub fn Job.erase(
   address: Int,
   on_turn: fn(edit Reader),
 ) {
-  commands.enable_writes()
   activity.start_erase(@chip, kind, address)
   @wait(edit activity, on_turn)
 }

@@ -9,6 +9,7 @@ pub type Problem =
   | write_protected
   | mismatch(Int)
   | needs_memory(Int)
+  | needs_recovery
 
 pub Problem is Shown {
   fn text(self) -> Text {
@@ -21,6 +22,7 @@ pub Problem is Shown {
       :write_protected => "the flash chip is write-protected"
       :mismatch(address) => "the flash chip's byte at 0x{address.hex(6)} read back wrong"
       :needs_memory(bytes) => "the flash chip needs {bytes} bytes, which is more than max_memory"
+      :needs_recovery => "an update failed with its neighbors erased, and they aren't back yet"
     }
   }
 }

@@ -54,18 +54,28 @@ fn exponent(size: Size) -> u8 {
 
 pub data Block { address: Int, size: Int }
 
+// The transfer with this number fails. If it `arrives`, the chip has acted on it all the same.
+pub data Glitch { transfer: Int, arrives: Bool }
+
+// The byte at this address keeps this value, whatever is programmed or erased.
+pub data WornByte { address: Size, value: u8 }
+
 // These times are in nanoseconds. `left` is the work that remained when the run began, at `since`.
 data Erasure { block: Block, left: Int, since: Int }
 
 type State = idle | programming(Int) | erasing(Erasure) | stopping(Erasure) | suspended(Erasure)
 
-pub type Chip {
+// It's shared so that a test can change it in the middle of an update.
+pub shared type Chip {
   pub readonly model: Model,
   pub memory: List<u8>,
   pub parameter_table: List<u8>,
   pub is_write_protected: Bool = false,
   // How many times longer than is typical a program or an erase takes.
   pub slowdown: Size = 1,
+  pub glitch: Glitch? = none,
+  pub worn_byte: WornByte? = none,
+  pub readonly transfers: Int = 0,
   pub readonly erased: List<Block> = [],
   pub readonly programs: Int = 0,
   pub readonly suspensions: Int = 0,
@@ -84,12 +94,19 @@ pub fn Chip.new(take model: Model = Model {}) -> Chip {
 }
 
 pub Chip is Board {
-  fn send(edit self, command: [u8], data: [u8]) {
+  fn send(edit self, command: [u8], data: [u8]) fails BusError {
+    glitch = @begin_transfer()
     @advance((command.size + data.size) * nanos_per_byte)
-    @obey(command, data)
+    if glitch is none or glitch?.arrives == true { @obey(command, data) }
+    if glitch is not none { fail BusError {} }
   }
 
-  fn receive(edit self, command: [u8], edit data: [u8]) {
+  fn receive(edit self, command: [u8], edit data: [u8]) fails BusError {
+    if @begin_transfer() is not none {
+      data.fill(0xa5)
+      fail BusError {}
+    }
+
     @advance(command.size * nanos_per_byte)
     @answer(command, edit data)
     @advance(data.size * nanos_per_byte)
@@ -98,6 +115,12 @@ pub Chip is Board {
   fn now(self) -> Micros { @nanos / 1000 }
 
   fn pause(edit self, micros: Micros) { @advance(micros * 1000) }
+}
+
+// Counts a transfer, and returns the glitch if this is the one that it hits.
+fn Chip.begin_transfer(edit self) -> Glitch? {
+  @transfers += 1
+  if @glitch?.transfer == @transfers { @glitch } else { none }
 }
 
 fn Chip.advance(edit self, nanos: Int) {
@@ -113,6 +136,8 @@ fn Chip.advance(edit self, nanos: Int) {
     }
     :idle | :suspended(_) => {}
   }
+
+  if @worn_byte is some(worn) { @memory[worn.address] = worn.value }
 }
 
 fn Chip.is_busy(self) -> Bool { @state is :programming(_) | :erasing(_) | :stopping(_) }
@@ -125,13 +150,14 @@ fn Chip.answer(self, command: [u8], edit data: [u8]) {
   }
 
   if @is_busy() { panic("a busy chip was read") }
-  match command[0] {
+  match command.first() else panic("a command was empty") {
     0x5a => {
       offset = address_in(command, 3)
       for at in 0..data.size { data[at] = @parameter_table.get(offset + at) else 0xff }
     }
     0x03 => {
       address = address_in(command, @model.address_size)
+      if address + data.size > @memory.size { panic("a read went past the end of the chip") }
       if @state is :suspended(Erasure { block, .. }) {
         overlaps = address < block.address + block.size and block.address < address + data.size
         if overlaps { panic("a half-erased block was read") }
@@ -155,6 +181,7 @@ fn Chip.obey(edit self, command: [u8], data: [u8]) {
   if not @are_writes_enabled { panic("a chip was written to without enabling writes") }
   @are_writes_enabled = false
   address = address_in(command, @model.address_size)
+  if address >= @memory.size { panic("a write was past the end of the chip") }
   if command[0] == 0x02 { @program(address, data) } else { @erase(command[0], address) }
 }
 

@@ -2,18 +2,32 @@
 // range touches, has their erases planned, and follows the plan.
 
 import ./activity { Activity }
+import ./commands
 import ./job { Job, is_blank, next_boundary }
-import ./parameters { Parameters }
+import ./parameters { Erase, Parameters }
 import ./planner { Sector, Survey }
 import ./problem { Problem }
-import ./reader { Reader }
+import ./reader { Reader, overlay }
 
 // The size of a Sector and of an item of the plan.
 const notes_per_sector = 16
 
+// A block that's to be erased. The range covers it from `start` to `end`, and the scratch memory
+// has the neighbors on each side, one after the other.
+type Rewrite { kind: Erase, block: Int, start: Int, end: Int }
+
+fn Rewrite.head_size(self) -> Int { @start - @block }
+fn Rewrite.saved_size(self) -> Int { @kind.size - (@end - @start) }
+
 // All the memory that an update needs. `scratch` is the size of a sector, and the other lists have
 // an item for each sector of the largest block.
-pub type Workspace { scratch: List<u8>, sectors: List<Sector>, plan: List<Size> }
+pub type Workspace {
+  scratch: List<u8>,
+  sectors: List<Sector>,
+  plan: List<Size>,
+  // This is set for as long as the scratch memory has the only copy of some neighbors.
+  at_risk: Rewrite? = none,
+}
 
 pub fn Workspace.new(chip: Parameters, max_memory: Size) -> Workspace {
   count = chip.largest_block() / chip.sector_size
@@ -163,15 +177,51 @@ fn Workspace.rewrite(
 ) {
   kind = job.chip.erase_of(span) else panic("a plan only has erases that the chip does")
   (start, end) = (max(block, job.address), min(block + kind.size, job.end()))
-  head_size = start - block
-  saved_size = kind.size - (end - start)
+  rewrite = Rewrite { kind, block, start, end }
+  (head_size, saved_size) = (rewrite.head_size(), rewrite.saved_size())
   job.save(edit activity, block, edit @scratch[..head_size], on_turn)
   job.save(edit activity, end, edit @scratch[head_size..saved_size], on_turn)
-  held = Job { ..job, head: @scratch[..head_size], tail: @scratch[head_size..saved_size] }
 
   // The neighbors go back first, to shorten the time in which a power cut would lose them.
-  held.erase(edit activity, kind, block, on_turn)
-  held.write(edit activity, block, held.head, on_turn)
-  held.write(edit activity, end, held.tail, on_turn)
+  @erase_keeping_neighbors(edit activity, job, rewrite, on_turn)
+  held = Job { ..job, head: @scratch[..head_size], tail: @scratch[head_size..saved_size] }
   held.write(edit activity, start, job.data_in(start, end), on_turn)
+}
+
+fn Workspace.erase_keeping_neighbors(
+  edit self,
+  edit activity: Activity,
+  job: Job,
+  rewrite: Rewrite,
+  on_turn: fn(edit Reader),
+) {
+  // A write-protected chip fails here, before anything is at risk.
+  commands.enable_writes()
+  (head_size, saved_size) = (rewrite.head_size(), rewrite.saved_size())
+  if saved_size > 0 { @at_risk = rewrite }
+
+  held = Job { ..job, head: @scratch[..head_size], tail: @scratch[head_size..saved_size] }
+  held.erase(edit activity, rewrite.kind, rewrite.block, on_turn)
+  held.write(edit activity, rewrite.block, held.head, on_turn)
+  held.write(edit activity, rewrite.end, held.tail, on_turn)
+  @at_risk = none
+}
+
+pub fn Workspace.needs_recovery(self) -> Bool { @at_risk is not none }
+
+// The block is erased again, since there's no telling how far the failed update got with it.
+pub fn Workspace.recover(edit self, edit activity: Activity, chip: Parameters) {
+  rewrite = @at_risk else return
+  activity.finish()
+  job = Job { chip, address: rewrite.start, data: [] }
+  @erase_keeping_neighbors(edit activity, job, rewrite, _ => {})
+}
+
+pub fn Workspace.abandon_recovery(edit self) { @at_risk = none }
+
+// Corrects bytes that were read from `address` on, if any are neighbors that haven't been put back.
+pub fn Workspace.overlay_neighbors(self, address: Int, edit out: [u8]) {
+  rewrite = @at_risk else return
+  overlay(address, edit out, rewrite.block, @scratch[..rewrite.head_size()])
+  overlay(address, edit out, rewrite.end, @scratch[rewrite.head_size()..rewrite.saved_size()])
 }

@@ -1,0 +1,86 @@
+import flash
+import random
+import flash/board { Board }
+import flash/simulator { Chip, Glitch, Model, WornByte }
+import ./worlds { any_address, any_chip, any_update }
+
+with Board = Chip.new(Model { capacity: 1 << 16 })
+
+// Passes everything on, but flips a bit in the answer to one read of the chip's memory.
+type NoisyBus { reads_left: Int }
+
+NoisyBus is Board {
+  forward send, now, pause
+
+  fn receive(edit self, command: [u8], edit data: [u8]) {
+    Board.receive(command, edit data)
+    if command[0] == 0x03 {
+      @reads_left -= 1
+      if @reads_left == 0 { data[0] ^= 1 }
+    }
+  }
+}
+
+// Passes everything on, but hears the same byte whatever the chip says.
+type StuckBus { byte: u8 }
+
+StuckBus is Board {
+  forward send, now, pause
+
+  fn receive(self, _command: [u8], edit data: [u8]) { data.fill(@byte) }
+}
+
+test "a probe finds no chip on a stuck bus" {
+  with Board = StuckBus { byte: 0xff } { expect flash.probe() fails :no_answer }
+  with Board = StuckBus { byte: 0x04 } { expect flash.probe() fails :no_answer }
+  with Board = StuckBus { byte: 0 } { expect flash.probe() fails :bad_table(:no_signature) }
+}
+
+test "a byte that won't program is reported" {
+  var driver = flash.probe()
+  Board.worn_byte = WornByte { address: 302, value: 0xff }
+  expect driver.update(300, [1, 2, 3, 4]) fails :mismatch(302)
+}
+
+test "a byte that won't erase is reported, even in a page that isn't programmed" {
+  var driver = flash.probe()
+  Board.worn_byte = WornByte { address: 700, value: 0 }
+  expect driver.update(0, List.filled(4096, u8(0xff))) fails :mismatch(700)
+}
+
+test "a neighbor that's misread is caught before its sector is erased" {
+  var driver = flash.probe()
+  driver.update(10, [0])
+  with Board = NoisyBus { reads_left: 2 } { expect driver.update(10, [1]) fails :mismatch(0) }
+  expect Board.erased == []
+}
+
+test "a glitch is reported by the call that it hits, and a read's doesn't stop the update" (
+  seed: u64,
+) {
+  var rng = random.new(seed)
+  with Board = any_chip(edit rng) {
+    var driver = flash.probe()
+    update = any_update(edit rng, Board.memory)
+    expected = update.applied_to(Board.memory)
+    driver.update_with_reads(update.address, update.data, (edit reader) => {
+      address = min(any_address(edit rng, expected.size), expected.size - 1)
+      glitch = Glitch { transfer: Board.transfers + 1 + rng.below(30), arrives: rng.chance(0.5) }
+      Board.glitch = glitch
+      var out = [u8(0)]
+      has_failed = {
+        reader.read(address, edit out)
+        false
+      } catch e {
+        expect e == :bus_error
+        true
+      }
+
+      expect has_failed == (Board.transfers >= glitch.transfer)
+      expect has_failed or out[0] == expected[address]
+      Board.glitch = none
+    })
+
+    expect Board.memory == expected
+  }
+}

@@ -1,0 +1,82 @@
+import flash { Driver }
+import random
+import flash/board { Board }
+import flash/simulator { Chip, Glitch, Model, WornByte }
+import ./worlds { Update, any_chip, any_update }
+
+with Board = Chip.new(Model { capacity: 1 << 16 })
+
+fn read_at(edit driver: Driver, address: Int, size: Size) -> List<u8> {
+  var out = List.filled(size, u8(0))
+  driver.read(address, edit out)
+  out
+}
+
+// Has one of the next few hundred transfers fail, and one of the first few more often.
+fn plan_glitch(edit rng: random.Rng) {
+  delay = 1 + rng.below(1 << rng.below(11))
+  Board.glitch = Glitch { transfer: Board.transfers + delay, arrives: rng.chance(0.5) }
+}
+
+fn recover_and_update(edit driver: Driver, update: Update) {
+  driver.recover()
+  driver.update(update.address, update.data)
+}
+
+test "no neighbor is lost, wherever an update and its retries fail" (seed: u64) {
+  var rng = random.new(seed)
+  with Board = any_chip(edit rng) {
+    var driver = flash.probe()
+    update = any_update(edit rng, Board.memory)
+    expected = update.applied_to(Board.memory)
+    for _ in 0..4 {
+      plan_glitch(edit rng)
+      recover_and_update(edit driver, update) catch e { expect e == :bus_error }
+      Board.glitch = none
+      if rng.chance(0.5) {
+        expect update.applied_to(read_at(edit driver, 0, expected.size)) == expected
+      }
+    }
+
+    recover_and_update(edit driver, update)
+    expect Board.memory == expected
+  }
+}
+
+test "after an erase times out, updates wait for the neighbors to be put back" {
+  var driver = flash.probe()
+  driver.update(10, [1, 2, 3])
+  Board.slowdown = 11
+  expect driver.update(11, [7]) fails :timed_out
+  expect driver.needs_recovery()
+  expect driver.update(9000, [7]) fails :needs_recovery
+
+  Board.slowdown = 1
+  Board.pause(45_000)
+  driver.recover()
+  expect Board.memory[10..13] == [1, 0xff, 3] and not driver.needs_recovery()
+}
+
+test "a worn neighbor can be read until it's given up, and then the rest of the chip works" {
+  var driver = flash.probe()
+  driver.update(10, [1, 2, 3])
+  driver.update_with_reads(11, [7], _ => {
+    if not Board.erased.is_empty() { Board.worn_byte = WornByte { address: 12, value: 0 } }
+  }) catch e {
+    expect e == :mismatch(12)
+  }
+
+  expect driver.recover() fails :mismatch(12)
+  expect read_at(edit driver, 12, 1) == [3]
+  driver.abandon_recovery()
+  expect read_at(edit driver, 12, 1) == [0]
+  expect driver.update(9000, [7]) succeeds
+}
+
+test "a write-protected chip leaves nothing to recover" {
+  var driver = flash.probe()
+  driver.update(10, [1, 2, 3])
+  Board.is_write_protected = true
+  expect driver.update(11, [7]) fails :write_protected
+  expect not driver.needs_recovery() and Board.memory[10..13] == [1, 2, 3]
+}
