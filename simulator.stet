@@ -93,6 +93,9 @@ pub fn Chip.new(take model: Model = Model {}) -> Chip {
   Chip { model, memory, parameter_table }
 }
 
+// Returns the time on the board's clock.
+pub fn Chip.micros(self) -> Micros { @nanos / 1000 }
+
 pub Chip is Board {
   fn send(edit self, command: [u8], data: [u8]) fails BusError {
     glitch = @begin_transfer()
@@ -112,7 +115,7 @@ pub Chip is Board {
     @advance(data.size * nanos_per_byte)
   }
 
-  fn now(self) -> Micros { @nanos / 1000 }
+  fn now(self) -> Micros { @micros() }
 
   fn pause(edit self, micros: Micros) { @advance(micros * 1000) }
 }

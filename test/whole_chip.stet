@@ -1,0 +1,30 @@
+// Checks and times updates of a whole chip that's too large for three address bytes. It prints the
+// time on the simulated board, and the real time that the driver and the simulator took.
+
+import flash
+import random
+import flash/board { Board }
+import flash/simulator { Chip, Model }
+
+const capacity = 1 << 25
+
+fn main() {
+  var rng = random.new(1), chip = Chip.new(Model { capacity, address_size: 4 })
+  var driver = with Board = edit chip { flash.probe() }
+  first = rng.bytes(capacity)
+  second = rng.bytes(capacity)
+  time("fill a blank chip", edit chip, edit driver, first)
+  time("replace it all", edit chip, edit driver, second)
+  time("change nothing", edit chip, edit driver, second)
+  time("clear bits", edit chip, edit driver, second.map(byte => byte & 0x0f))
+}
+
+fn time(label: Str, edit chip: Chip, edit driver: flash.Driver, data: [u8]) {
+  (board_start, work_start, start) = (chip.micros(), chip.work_micros, Clock.monotonic())
+  with Board = edit chip { driver.update(0, data) }
+  real = (Clock.monotonic() - start).ms()
+  if chip.memory != data { panic("the chip doesn't hold the data") }
+
+  (board, work) = ((chip.micros() - board_start) / 1000, (chip.work_micros - work_start) / 1000)
+  Console.print("{label}: {board} ms on the board, {work} ms of it the chip's work; {real} ms here")
+}
