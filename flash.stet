@@ -58,6 +58,10 @@ pub fn Driver.update(edit self, address: Int, data: [u8]) fails Problem uses boa
 // handle its own failures, since an update that stopped halfway would leave neighbors erased.
 pub fn Driver.update_with_reads(edit self, address: Int, data: [u8], on_turn: fn(edit Reader))
     fails Problem uses board.Board {
+  claim before Board.send(command, sent) { stays_in_page(old @chip, command, sent) } except [
+    on_turn,
+  ]
+
   check_range(@chip, address, data.size)
   if @needs_recovery() { fail Problem.needs_recovery }
   @activity.finish()
@@ -70,11 +74,23 @@ pub fn Driver.needs_recovery(self) -> Bool { @workspace.needs_recovery() }
 
 // Puts back any neighbors that a failed update left erased. It can be tried again if it fails.
 pub fn Driver.recover(edit self) fails Problem uses board.Board {
+  claim before Board.send(command, sent) { stays_in_page(old @chip, command, sent) }
+
   @workspace.recover(edit @activity, @chip)
 }
 
 // Gives those neighbors up for lost, so that a worn-out block doesn't stop all other updates.
 pub fn Driver.abandon_recovery(edit self) { @workspace.abandon_recovery() }
+
+// Says that a transfer, as CHIP.md reads it, doesn't program across a page boundary.
+spec fn stays_in_page(chip: Parameters, command: [u8], data: [u8]) -> Bool {
+  match command {
+    [0x02, a, b, c] => ((a * 256 + b) * 256 + c) % chip.page_size + data.size <= chip.page_size
+    [0x02, a, b, c, d] =>
+      (((a * 256 + b) * 256 + c) * 256 + d) % chip.page_size + data.size <= chip.page_size
+    else => data.is_empty() and command.first() != 0x02
+  }
+}
 
 // The processor may have been reset while the chip was busy, or had an erase suspended.
 fn finish_earlier_work(options: Options) {
