@@ -24,7 +24,8 @@ pub fn Activity.start_program(edit self, chip: Parameters, address: Int, data: [
 pub fn Activity.start_erase(edit self, chip: Parameters, kind: Erase, address: Int) {
   is_long = chip.suspend is some(rules) and kind.timing.typical > rules.latency
   suspend = if is_long { chip.suspend } else { none }
-  @work = Work { timing: kind.timing, suspend, watch: Stopwatch.new(Board.now()) }
+  watch = Stopwatch.new(Board.now(), suspend?.min_run else 0)
+  @work = Work { timing: kind.timing, suspend, watch }
   commands.erase(chip, kind, address)
 }
 
@@ -79,8 +80,8 @@ fn Activity.make_way(edit self) {
   while not @poll() {
     if edit @work is some(work) and work.suspend is some(rules) {
       now = Board.now()
-      if work.watch.try_suspend(now, rules.min_run) { return suspend_within(rules.latency) }
-      Board.pause(min(@poll_interval, work.watch.time_owed(now, rules.min_run)))
+      if work.watch.try_suspend(now) { return suspend_within(rules.latency) }
+      Board.pause(min(@poll_interval, work.watch.time_owed(now)))
     } else {
       @pause()
     }

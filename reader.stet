@@ -3,6 +3,8 @@
 pub module
 
 import ./activity { Activity }
+import ./commands
+import ./stopwatch { Stopwatch }
 import ./job { Job }
 import ./parameters { Parameters }
 import ./problem
@@ -25,6 +27,9 @@ internal fn take_turn(job: Job, edit activity: Activity, on_turn: fn(edit Reader
 
 // Fills `out` with the bytes from `address` on, as they will be once the update has succeeded.
 pub fn Reader.read(edit self, address: Int, edit out: [u8]) fails Problem uses board.Board {
+  // The chip is only suspended with the stopwatch's leave.
+  claim before commands.suspend { last Stopwatch.try_suspend returned true }
+
   check_range(@job.chip, address, out.size)
 
   // All that's being erased or programmed is in memory, so the chip is only asked for the rest.

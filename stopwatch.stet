@@ -5,17 +5,29 @@
 
 import ./board { Micros }
 
+spec data History { suspensions: Int, paused: Int }
+
 pub type Stopwatch {
+  min_run: u16,
   // The total of the runs that have ended.
   ran: Int = 0,
   pub readonly is_running: Bool = false,
   // When it last started or stopped.
   since: Micros,
   last_pause: Int = 0,
+  history: ProofOnly<History> = proof_only(History { suspensions: 0, paused: 0 }),
 }
+  // Every suspension has been paid for with progress, so an erase only has room for so many.
+  claim @history.suspensions * (@min_run + 1) <= @ran
+  // Apart from its latest pause, an erase has waited no longer than it has run.
+  claim @history.paused <= @ran + if @is_running { @last_pause } else { 0 }
 
 // Returns a stopwatch that hasn't been started.
-pub fn Stopwatch.new(now: Micros) -> Stopwatch { Stopwatch { since: now } }
+pub fn Stopwatch.new(now: Micros, min_run: u16 = 0) -> Stopwatch {
+  claim result.min_run == min_run and result.ran == 0
+
+  Stopwatch { min_run, since: now }
+}
 
 // Returns how long the work has run, leaving out the time that it was suspended.
 pub fn Stopwatch.elapsed(self, now: Micros) -> Int {
@@ -24,20 +36,34 @@ pub fn Stopwatch.elapsed(self, now: Micros) -> Int {
 
 // Begins a run. If one had begun already, the chip must have stopped unseen, and it isn't counted.
 pub fn Stopwatch.resume(edit self, now: Micros) {
-  if not @is_running { @last_pause = now - @since }
+  claim @ran == old @ran and @is_running and @since == now
+  claim @history.paused == old @history.paused + if old @is_running { 0 } else { now - old @since }
+
+  if not @is_running {
+    @last_pause = now - @since
+    @history = proof_only(History { ..@history, paused: @history.paused + @last_pause })
+  }
+
   @is_running = true
   @since = now
 }
 
 // Returns how much longer this run has to go on. It's given one more tick, as it may have begun at
 // the very end of one.
-pub fn Stopwatch.time_owed(self, now: Micros, min_run: u16) -> Int {
-  max(Int(min_run), @last_pause) + 1 - (now - @since)
+pub fn Stopwatch.time_owed(self, now: Micros) -> Int {
+  max(Int(@min_run), @last_pause) + 1 - (now - @since)
 }
 
 // Ends the run and returns true, if it has gone on for long enough.
-pub fn Stopwatch.try_suspend(edit self, now: Micros, min_run: u16) -> Bool {
-  if not @is_running or @time_owed(now, min_run) > 0 { return false }
+pub fn Stopwatch.try_suspend(edit self, now: Micros) -> Bool {
+  spec run = now - old @since
+
+  claim result == (old @is_running and run > @min_run and run > old @last_pause)
+  claim @ran == old @ran + if result { run } else { 0 }
+  claim @history.suspensions == old @history.suspensions + Int(result)
+
+  if not @is_running or @time_owed(now) > 0 { return false }
+  @history = proof_only(History { ..@history, suspensions: @history.suspensions + 1 })
   @ran += now - @since
   @is_running = false
   @since = now
