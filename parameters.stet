@@ -33,6 +33,7 @@ pub type Parameters {
   claim @address_size == 4 or (@address_size == 3 and @capacity <= 1 << 24)
   claim @page_size <= @sector_size <= @capacity
   claim @erases.size > 0 and @erases[0].size == @sector_size
+  claim @erases[@erases.size - 1].size >= @sector_size
   claim every erase in @erases { not opcodes.is_reserved(erase.opcode) }
 
 pub fn Parameters.largest_block(self) -> BlockSize { @erases[@erases.size - 1].size }
@@ -96,6 +97,8 @@ fn parse_erases(entries: [u8], capacity: BlockSize) -> List<Erase> fails Flaw {
       erase.size <= capacity and not opcodes.is_reserved(erase.opcode)
     }
   }
+
+  claim if succeeds and result.size > 0 { result[0].size <= result[result.size - 1].size }
 
   var erases = List<Erase>()
   for index in 0..entries.size / entry_size {
