@@ -62,6 +62,9 @@ pub fn Driver.update_with_reads(edit self, address: Int, data: [u8], on_turn: fn
     on_turn,
   ]
 
+  // An update that only has bits to clear erases nothing.
+  claim before commands.erase { job.sets_bits returned true } except [on_turn]
+
   check_range(@chip, address, data.size)
   if @needs_recovery() { fail Problem.needs_recovery }
   @activity.finish()

@@ -72,20 +72,20 @@ pub fn Job.compare(
   wanted: [u8],
   on_turn: fn(edit Reader),
 ) -> Change {
-  var change = Change.nothing
-  _ = @all_chunks(edit activity, address, wanted.size, on_turn, (offset, found) => {
-    part = wanted[offset..offset + found.size]
-    if found != part {
-      change = if sets_bits(found, part) { :set_bits } else { :clear_bits }
-    }
+  claim if succeeds and result is :set_bits { sets_bits returned true }
 
-    change is not :set_bits
+  var differs = false
+  can_program = @all_chunks(edit activity, address, wanted.size, on_turn, (offset, found) => {
+    part = wanted[offset..offset + found.size]
+    if found == part { return true }
+    differs = true
+    not sets_bits(found, part)
   })
 
-  change
+  if not can_program { :set_bits } else if differs { :clear_bits } else { :nothing }
 }
 
-fn sets_bits(found: [u8], wanted: [u8]) -> Bool {
+pub fn sets_bits(found: [u8], wanted: [u8]) -> Bool {
   require found.size == wanted.size
 
   claim result == any at in 0..found.size { (found[at] & wanted[at]) != wanted[at] }

@@ -3,7 +3,7 @@
 
 import ./activity { Activity }
 import ./commands
-import ./job { Job, is_blank, next_boundary }
+import ./job { Job, is_blank, next_boundary, sets_bits }
 import ./parameters { Erase, Parameters }
 import ./planner { Sector, Survey }
 import ./problem { Problem }
@@ -94,8 +94,12 @@ fn survey_sectors(
   edit sectors: [Sector],
   on_turn: fn(edit Reader),
 ) {
+  claim if succeeds and sectors.any(sector => sector.needs_erase) { sets_bits returned true }
+
   size = job.chip.sector_size
   for index in 0..sectors.size {
+    invariant sectors[..index].all(sector => not sector.needs_erase) or sets_bits returned true
+
     address = base + index * size
     sectors[index] = survey_sector(
       edit activity,
@@ -132,6 +136,8 @@ fn survey_sector(
   end: Int,
   on_turn: fn(edit Reader),
 ) -> Sector {
+  claim if succeeds and result.needs_erase { sets_bits returned true }
+
   var sector = Sector {}, at = start
   while at < end {
     stop = next_boundary(at, job.chip.page_size, end)
