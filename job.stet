@@ -91,11 +91,7 @@ pub fn sets_bits(found: [u8], wanted: [u8]) -> Bool {
   claim result == any at in 0..found.size { (found[at] & wanted[at]) != wanted[at] }
 
   var bits: u8 = 0
-  for at in 0..found.size {
-    invariant (bits != 0) == any done in 0..at { (found[done] & wanted[done]) != wanted[done] }
-
-    bits |= wanted[at] & ~found[at]
-  }
+  for at in 0..found.size { bits |= wanted[at] & ~found[at] }
 
   bits != 0
 }

@@ -98,8 +98,6 @@ fn survey_sectors(
 
   size = job.chip.sector_size
   for index in 0..sectors.size {
-    invariant sectors[..index].all(sector => not sector.needs_erase) or sets_bits returned true
-
     address = base + index * size
     sectors[index] = survey_sector(
       edit activity,

@@ -30,11 +30,6 @@ proof fn halves_are_blocks(position: Int, span: Int) {
   claim is_block(position, span / 2) and is_block(position + span / 2, span / 2)
 }
 
-proof fn smaller_is_at_most_half(small: Int, large: Int) {
-  require 1 <= small < large <= 1 << 32, small.is_power_of_two(), large.is_power_of_two()
-  claim small <= large / 2
-}
-
 // A block that starts inside one that's at least as large also ends inside it.
 proof fn blocks_nest(outer: Int, outer_span: Int, inner: Int, inner_span: Int) {
   require is_block(outer, outer_span), is_block(inner, inner_span)
@@ -45,7 +40,6 @@ proof fn blocks_nest(outer: Int, outer_span: Int, inner: Int, inner_span: Int) {
   if inner_span < outer_span {
     half = outer_span / 2
     halves_are_blocks(outer, outer_span)
-    smaller_is_at_most_half(inner_span, outer_span)
     blocks_nest(if inner < outer + half { outer } else { outer + half }, half, inner, inner_span)
   }
 }
@@ -74,14 +68,6 @@ proof fn total_of_nothing(chip: Parameters, survey: Survey, plan: [Size], from: 
   if from < to { total_of_nothing(chip, survey, plan, from, to - 1) }
 }
 
-proof fn total_of_same(chip: Parameters, survey: Survey, a: [Size], b: [Size], from: Int, to: Int) {
-  require from <= to, every at in from..to { span_at(a, at) == span_at(b, at) }
-  decreases to - from
-  claim total(chip, survey, a, from, to) == total(chip, survey, b, from, to)
-
-  if from < to { total_of_same(chip, survey, a, b, from, to - 1) }
-}
-
 // The largest block, of `span` sectors, has nothing in it but the survey.
 proof fn total_of_survey(chip: Parameters, survey: Survey, plan: [Size], span: Int) {
   require plan.size == survey.sectors.size, survey.first + plan.size <= span
@@ -89,11 +75,6 @@ proof fn total_of_survey(chip: Parameters, survey: Survey, plan: [Size], span: I
     == total(chip, survey, plan, 0, plan.size)
   claim works(chip, survey, plan, -survey.first, span - survey.first)
     == works(chip, survey, plan, 0, plan.size)
-
-  total_splits(chip, survey, plan, -survey.first, 0, span - survey.first)
-  total_splits(chip, survey, plan, 0, plan.size, span - survey.first)
-  total_of_nothing(chip, survey, plan, -survey.first, 0)
-  total_of_nothing(chip, survey, plan, plan.size, span - survey.first)
 }
 
 proof fn halves_join(
@@ -113,7 +94,6 @@ proof fn halves_join(
     == total(chip, survey, half_done, from, middle) + total(chip, survey, plan, middle, to)
 
   total_splits(chip, survey, plan, from, middle, to)
-  total_of_same(chip, survey, half_done, plan, from, middle)
 }
 
 proof fn one_erase_works(chip: Parameters, survey: Survey, plan: [Size], at: Int, span: Int) {
@@ -142,7 +122,6 @@ proof fn plan_splits(chip: Parameters, survey: Survey, plan: [Size], at: Int, sp
   halves_are_blocks(survey.first + at, span)
   prove every i in at..middle { i + span_at(plan, i) <= middle } by {
     if span_at(plan, i) > 0 {
-      smaller_is_at_most_half(span_at(plan, i), span)
       blocks_nest(survey.first + at, span / 2, survey.first + i, span_at(plan, i))
     }
   }
@@ -161,7 +140,6 @@ proof fn best_is_least(chip: Parameters, survey: Survey, plan: [Size], at: Int, 
     plan_splits(chip, survey, plan, at, span)
     best_is_least(chip, survey, plan, at, span / 2)
     best_is_least(chip, survey, plan, at + span / 2, span / 2)
-    total_splits(chip, survey, plan, at, at + span / 2, at + span)
   }
 }
 
