@@ -51,6 +51,7 @@ test "a table that makes no sense is refused" {
   expect parse(sample_with([(7, 25)])) fails :bad_capacity
   expect parse(sample_with([(7, 15)])) fails :sizes_do_not_nest
   expect parse(sample_with([(8, 13)])) fails :sizes_do_not_nest
+  expect parse(sample_with([(8, 255)])) fails :sizes_do_not_nest
   expect parse(sample_with([(19, 255)])) fails :sizes_do_not_nest
   expect parse(sample_with([(18, 0x20)])) fails :opcode_clash
   expect parse(sample_with([(18, 0x02)])) fails :opcode_clash

@@ -9,7 +9,11 @@ import ./board { Board, BusError, Micros }
 // The bus runs at 50 MHz.
 const nanos_per_byte = 160
 
-pub data EraseCommand { opcode: u8, size: Size, micros: u32 }
+// The table has to have room for ten times each of these.
+pub type ProgramMicros = u16 where it <= 0xffff / 10
+pub type EraseMicros = u32 where it <= 0xffff_ffff / 10
+
+pub data EraseCommand { opcode: u8, size: Size, micros: EraseMicros }
 
 // One member of the chip's family. Its table gives these times as typical, and ten times as much
 // as the longest.
@@ -17,7 +21,7 @@ pub data Model {
   capacity: Size = 1 << 20,
   page_size: Size = 256,
   address_size: u8 = 3,
-  program_micros: u16 = 700,
+  program_micros: ProgramMicros = 700,
   can_suspend: Bool = true,
   suspend_latency: u16 = 20,
   min_run: u16 = 100,

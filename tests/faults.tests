@@ -84,3 +84,24 @@ test "a glitch is reported by the call that it hits, and a read's doesn't stop t
     expect Board.memory == expected
   }
 }
+
+test "a chip that's slower to suspend than it says fails the reads, and not the update" {
+  var chip = Chip.new(Model { capacity: 1 << 16, suspend_latency: 500 }), failures = 0
+  chip.parameter_table = Model { capacity: 1 << 16, suspend_latency: 20 }.parameter_table()
+  chip.memory[10..13].copy_from([1, 2, 3])
+  with Board = edit chip {
+    var driver = flash.probe(), out = [u8(0)]
+    driver.update_with_reads(11, [7], (edit reader) => {
+      reader.read(9000, edit out) catch e {
+        expect e == :timed_out
+        failures += 1
+      }
+    })
+  }
+
+  expect failures > 0 and chip.memory[10..13] == [1, 7, 3]
+}
+
+test "a problem's message says where it is" {
+  expect "{flash.Problem.mismatch(0x1234)}" == "the flash chip's byte at 0x001234 read back wrong"
+}
