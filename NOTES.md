@@ -10,4 +10,15 @@
 4. An update uses the quickest mix of erase sizes that one sector of scratch memory allows.
 5. However many reads I make, an erase still finishes.
 6. A read in the middle of an update never gives me half-erased or half-written bytes.
-7. A chip whose parameter table is damaged or makes no sense is refused, and never written to.
+7. An update that fails doesn't lose my neighboring bytes, as long as the power stays on and the chip can still hold them.
+
+## Other rules
+- A chip whose parameter table is damaged or makes no sense is refused, and there's no table of known chips to fall back on.
+- "Quickest" counts the table's typical times for erases and programs, and not time on the bus. On a tie, the smaller erases win.
+- One erase can take in both ends of the range only if the neighbors at both ends together fit in a sector.
+- A page that an end of the range falls inside is programmed in parts after an erase, one for the data and one for the neighbors on each side.
+- After a failed update, the bytes in its range may be anything. A recovery leaves the range's part of that block blank.
+- After a failed update, `read`, `update` and `recover` first wait for whatever the chip is still doing, and don't suspend it.
+- An urgent read waits for a program, and for an erase whose typical time is no longer than the suspend latency. After a long read, the next one may wait for as long again while the erase runs.
+- An urgent read that fails doesn't stop the update.
+- A probe first lets the chip finish any work from before a reset, for up to `startup_wait`.

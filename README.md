@@ -1,2 +1,69 @@
 # flash
-A driver for serial flash chips that describe themselves. SPEC.md says what it's for.
+One driver for a family of serial flash chips. It reads a chip's own parameter table, updates any range of bytes with the quickest mix of erase sizes, and suspends long erases for urgent reads. The chips are invented. CHIP.md is their data sheet, and the package includes a simulated one.
+
+## Using it
+Add the package with `stet add DIR hardware/flash`, where DIR is this folder.
+
+```stet
+import hardware/flash
+import hardware/flash/board { Board }
+import hardware/flash/simulator { Chip }
+
+fn main() {
+  with Board = Chip.new() {  // On real hardware, this is your own provider.
+    var driver = flash.probe(), word = [u8(0); 5]
+    driver.update(0x1000, "hello world")  // The chip is blank, so this only clears bits.
+    driver.update(0x8000, "music")
+
+    // This has to erase, and " world" is kept. The closure gets a turn whenever the chip is polled.
+    driver.update_with_reads(0x1000, "HOWDY", (edit reader) => {
+      reader.read(0x8000, edit word) catch e { Log.line("a read failed: {e}") }
+    }) catch e {
+      driver.recover()  // This puts back any neighbors that the failure left erased.
+      fail e
+    }
+
+    var text = [u8(0); 11]
+    driver.read(0x1000, edit text)
+    Console.print("{text.utf8_lossy()}, with {word.utf8_lossy()}")  // HOWDY world, with music
+  }
+}
+```
+
+| Call | What it does |
+|-|-|
+| `probe(options)` | Reads the chip's table, and returns a driver. `driver.chip` has the sizes and times. |
+| `driver.read(address, edit out)` | Fills `out` from the chip. |
+| `driver.update(address, data)` | Writes and verifies the range, and keeps every other byte. |
+| `driver.update_with_reads(address, data, on_turn)` | Does the same, and calls `on_turn` after each poll and each 256 bytes that it reads. |
+| `reader.read(address, edit out)` | In a turn, reads the chip as the update will leave it, suspending an erase if it has to. |
+| `driver.needs_recovery()` | Says whether a failed update left the driver with the only copy of some neighbors. Updates are refused until that's settled. |
+| `driver.recover()`, `driver.abandon_recovery()` | Puts those neighbors back, or gives them up. |
+
+Calls fail with a `flash.Problem` (problem.stet). For real hardware, provide the four operations of `Board` (board.stet): send, receive, read a clock and pause. demo/main.stet runs the same code on three different chips, and `stet build demo/main.stet -o tmp/demo` builds it.
+
+**Memory.** A probe allocates one sector of scratch memory, and 16 bytes of plan for each sector of the largest block, or 4,352 bytes in all for a usual chip. Updates also use a 256-byte buffer on the stack.
+
+**Power cuts.** An update isn't atomic. A power cut can lose any of the sectors that the range touches, with the neighbors in them, but no other sector.
+
+**Speed.** On the simulated board's 50 MHz bus, replacing all of a 16 MiB chip takes 91 s, of which 84 s is the chip's own work. The driver and the simulator together need about 40 ms of a desktop processor for it.
+
+## What's proved
+- No program command that an update or a recovery puts on the bus crosses a page boundary.
+- Given a survey of the sectors in a block, the planner erases every sector that needs it, and each of its erases takes in at least one of those. No other plan that stays inside the survey and has room for its neighbors is quicker, by the chip's typical times. Making the survey and following the plan are only tested.
+- An update erases nothing until it has found a bit that has to be set.
+- An urgent read suspends an erase only when its stopwatch allows. By that stopwatch, each suspension follows more than the chip's minimum run, and the erase has run for as long as all its pauses but the latest. Giving the stopwatch the right times, and resuming the erase, are only tested.
+- No parameter table can make the parser panic. One that's accepted has a page that fits in a sector, addresses that reach the whole chip, and no erase opcode that's also a fixed command.
+- After a probe, the driver's reads, updates and recoveries allocate nothing.
+
+These leave out anything that your own `on_turn` sends to the board or allocates.
+
+## What's checked on every update
+Each page that's erased or programmed is read back and compared, and so are the saved neighbors before their block is erased. A program or an erase that outlasts the longest time in the table is reported.
+
+## What's only tested
+These are tested on the simulated chip, which panics at any command that the data sheet forbids. Nothing has been run on hardware.
+- An update leaves the data in its range and changes no other byte, and its total work equals the quickest that a plain model finds, on random chips and ranges.
+- Every erase stays inside the sectors that the range touches, and takes in one that has a bit to set.
+- Reads in the middle of an update give the right bytes, and an erase finishes under endless reads in about twice its time.
+- Damaged tables, bus errors, worn bytes and slow chips are reported, and a recovery after a bus error or a timeout loses no neighbor.
