@@ -1,7 +1,8 @@
-// Claims that need a board to be stated.
+// Claims that take several calls, or a board, to state.
 
 import ./board { Board, Micros }
 import ./flash { Driver }
+import ./stopwatch { Stopwatch }
 
 // The prover assumes that an unknown provider may allocate, so this one stands in for it.
 type SilentBoard {}
@@ -26,4 +27,20 @@ pub fn use_every_call(edit driver: Driver, address: Int, data: [u8], edit out: [
 
     driver.recover()
   }
+}
+
+// The real time, of which the board's clock only shows the whole microseconds.
+pub type Nanos = Int where 0 <= it < 1 << 62
+
+// Returns the nanoseconds that a stopwatch counts toward a timeout for one run, or none if it won't
+// let the run end yet.
+pub fn count_one_run(edit watch: Stopwatch, start: Nanos, stop: Nanos) -> Int? {
+  // It never counts more than has really passed, so a healthy chip can't look slow. And it always
+  // counts something, so endless suspensions can't hide a slow one.
+  claim if result is some(counted) { 0 < counted <= stop - start }
+
+  watch.resume(start / 1000)
+  earlier = watch.elapsed(start / 1000)
+  if not watch.try_suspend(stop / 1000) { return none }
+  (watch.elapsed(stop / 1000) - earlier) * 1000
 }

@@ -6,17 +6,16 @@ pub module
 import crc
 import ./board { Board, BusError, Micros }
 
-// The bus runs at 50 MHz.
-const nanos_per_byte = 160
+// How many times longer than the typical times the table says that the longest are.
+pub type Margin = u16 where 1 <= it <= 10
 
-// The table has to have room for ten times each of these.
+// The table has to have room for the largest margin.
 pub type ProgramMicros = u16 where it <= 0xffff / 10
 pub type EraseMicros = u32 where it <= 0xffff_ffff / 10
 
 pub data EraseCommand { opcode: u8, size: Size, micros: EraseMicros }
 
-// One member of the chip's family. Its table gives these times as typical, and ten times as much
-// as the longest.
+// One member of the chip's family. Its table gives these times as typical.
 pub data Model {
   capacity: Size = 1 << 20,
   page_size: Size = 256,
@@ -25,6 +24,7 @@ pub data Model {
   can_suspend: Bool = true,
   suspend_latency: u16 = 20,
   min_run: u16 = 100,
+  margin: Margin = 10,
   erases: List<EraseCommand> = [
     EraseCommand { opcode: 0x20, size: 4096, micros: 45_000 },
     EraseCommand { opcode: 0x52, size: 32_768, micros: 120_000 },
@@ -36,14 +36,14 @@ pub fn Model.parameter_table(self) -> List<u8> {
   var bytes = copy "NORP".bytes
   bytes.extend([1, u8(@erases.size), @address_size, exponent(@capacity), exponent(@page_size)])
   bytes.push(if @can_suspend { 1 } else { 0 })
-  for micros in [@program_micros, @program_micros * 10, @suspend_latency, @min_run] {
+  for micros in [@program_micros, @program_micros * @margin, @suspend_latency, @min_run] {
     bytes.put_le16(micros)
   }
 
   for erase in @erases {
     bytes.extend([erase.opcode, exponent(erase.size)])
     bytes.put_le32(erase.micros)
-    bytes.put_le32(erase.micros * 10)
+    bytes.put_le32(erase.micros * @margin)
   }
 
   bytes.put_le32(crc.crc32(0, bytes))
@@ -77,6 +77,8 @@ pub shared type Chip {
   pub is_write_protected: Bool = false,
   // How many times longer than is typical a program or an erase takes.
   pub slowdown: Size = 1,
+  // The usual bus runs at 50 MHz.
+  pub nanos_per_byte: Size = 160,
   pub glitch: Glitch? = none,
   pub worn_byte: WornByte? = none,
   pub readonly transfers: Int = 0,
@@ -103,7 +105,7 @@ pub fn Chip.micros(self) -> Micros { @nanos / 1000 }
 pub Chip is Board {
   fn send(edit self, command: [u8], data: [u8]) fails BusError {
     glitch = @begin_transfer()
-    @advance((command.size + data.size) * nanos_per_byte)
+    @advance((command.size + data.size) * @nanos_per_byte)
     if glitch is none or glitch?.arrives == true { @obey(command, data) }
     if glitch is not none { fail BusError {} }
   }
@@ -114,9 +116,9 @@ pub Chip is Board {
       fail BusError {}
     }
 
-    @advance(command.size * nanos_per_byte)
+    @advance(command.size * @nanos_per_byte)
     @answer(command, edit data)
-    @advance(data.size * nanos_per_byte)
+    @advance(data.size * @nanos_per_byte)
   }
 
   fn now(self) -> Micros { @micros() }

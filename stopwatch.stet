@@ -5,20 +5,21 @@
 
 import ./board { Micros }
 
-spec data History { suspensions: Int, paused: Int }
+spec data History { paused: Int }
 
 pub type Stopwatch {
   min_run: u16,
-  // The total of the runs that have ended.
+  // The total of the runs that have ended, by the clock, and how many there were.
   ran: Int = 0,
+  suspensions: Int = 0,
   pub readonly is_running: Bool = false,
   // When it last started or stopped.
   since: Micros,
   last_pause: Int = 0,
-  history: ProofOnly<History> = proof_only(History { suspensions: 0, paused: 0 }),
+  history: ProofOnly<History> = proof_only(History { paused: 0 }),
 }
   // Every suspension has been paid for with progress, so an erase only has room for so many.
-  claim @history.suspensions * (@min_run + 1) <= @ran
+  claim @suspensions * (@min_run + 1) <= @ran
   // Apart from its latest pause, an erase has waited no longer than it has run.
   claim @history.paused <= @ran + if @is_running { @last_pause } else { 0 }
 
@@ -29,9 +30,11 @@ pub fn Stopwatch.new(now: Micros, min_run: u16 = 0) -> Stopwatch {
   Stopwatch { min_run, since: now }
 }
 
-// Returns how long the work has run, leaving out the time that it was suspended.
+// Returns how long the work has run, leaving out the time that it was suspended. The clock may make
+// each run look nearly a tick longer than it was, and over many runs that would add up to a false
+// timeout. So each one that has ended counts for a tick less.
 pub fn Stopwatch.elapsed(self, now: Micros) -> Int {
-  @ran + if @is_running { now - @since } else { 0 }
+  @ran - @suspensions + if @is_running { now - @since } else { 0 }
 }
 
 // Begins a run. If one had begun already, the chip must have stopped unseen, and it isn't counted.
@@ -41,7 +44,7 @@ pub fn Stopwatch.resume(edit self, now: Micros) {
 
   if not @is_running {
     @last_pause = now - @since
-    @history = proof_only(History { ..@history, paused: @history.paused + @last_pause })
+    @history = proof_only(History { paused: @history.paused + @last_pause })
   }
 
   @is_running = true
@@ -49,21 +52,21 @@ pub fn Stopwatch.resume(edit self, now: Micros) {
 }
 
 // Returns how much longer this run has to go on. It's given one more tick, as it may have begun at
-// the very end of one.
+// the very end of one. Even a chip with no minimum gets a whole tick, or its run wouldn't count.
 pub fn Stopwatch.time_owed(self, now: Micros) -> Int {
-  max(Int(@min_run), @last_pause) + 1 - (now - @since)
+  max(max(Int(@min_run), 1), @last_pause) + 1 - (now - @since)
 }
 
 // Ends the run and returns true, if it has gone on for long enough.
 pub fn Stopwatch.try_suspend(edit self, now: Micros) -> Bool {
   spec run = now - old @since
 
-  claim result == (old @is_running and run > @min_run and run > old @last_pause)
+  claim result == (old @is_running and run > max(@min_run, 1) and run > old @last_pause)
   claim @ran == old @ran + if result { run } else { 0 }
-  claim @history.suspensions == old @history.suspensions + Int(result)
+  claim @suspensions == old @suspensions + Int(result)
 
   if not @is_running or @time_owed(now) > 0 { return false }
-  @history = proof_only(History { ..@history, suspensions: @history.suspensions + 1 })
+  @suspensions += 1
   @ran += now - @since
   @is_running = false
   @since = now
