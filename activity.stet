@@ -10,6 +10,11 @@ import ./stopwatch { Stopwatch }
 // `suspend` is none for work that a read has to wait for.
 type Work { timing: Timing, suspend: Suspend?, watch: Stopwatch }
 
+// Returns how long the chip could stay busy because it has been told to suspend.
+fn Work.time_to_stop(self) -> u16 {
+  if @watch.suspensions > 0 { @suspend?.latency else 0 } else { 0 }
+}
+
 pub type Activity { poll_interval: Micros, work: Work? = none }
 
 pub fn Activity.new(poll_interval: Micros) -> Activity { Activity { poll_interval } }
@@ -42,12 +47,15 @@ pub fn Activity.poll(edit self) -> Bool {
       return true
     }
     :suspended => {
+      work.watch.cancel_run()
       commands.resume()
       work.watch.resume(Board.now())
     }
     :busy => {
       if work.watch.elapsed(now) > work.timing.longest { fail Problem.timed_out }
-      if not work.watch.is_running { work.watch.resume(now) }
+
+      // After a suspension that failed, a busy chip may only be stopping, which isn't a run.
+      if not work.watch.is_running { work.watch.resume(now + work.time_to_stop()) }
     }
   }
 
@@ -77,9 +85,11 @@ pub fn Activity.read_urgently(edit self, chip: Parameters, address: Int, edit ou
 
 // Waits until the chip has finished or is suspended.
 fn Activity.make_way(edit self) {
-  while not @poll() {
+  loop {
+    // The clock is read first, so that a run only counts up to when the chip was seen to be busy.
+    now = Board.now()
+    if @poll() { return }
     if edit @work is some(work) and work.suspend is some(rules) {
-      now = Board.now()
       if work.watch.try_suspend(now) { return suspend_within(rules.latency) }
       Board.pause(min(@poll_interval, work.watch.time_owed(now)))
     } else {

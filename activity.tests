@@ -1,6 +1,8 @@
+import random
+import ./board { BusError }
 import ./fixtures { used_chip }
 import ./parameters
-import ./simulator { Chip, Model }
+import ./simulator { Chip, EraseCommand, Model }
 
 with Board = used_chip()
 
@@ -111,4 +113,62 @@ test "a read waits for an erase that can't be suspended, or is over as soon" {
     var activity = erasing()
     expect 45_000 <= activity.time_read(1) < 45_060 and Board.suspensions == 0
   }
+}
+
+// Passes everything on. Before and after each transfer, an interrupt may hold up the processor, or
+// the transfer may fail.
+type UnsteadyBoard { rng: random.Rng }
+
+fn UnsteadyBoard.stumble(edit self) {
+  if @rng.chance(0.1) { Board.pause(@rng.below(1 << @rng.below(12))) }
+  if @rng.chance(0.1) { fail BusError {} }
+}
+
+UnsteadyBoard is Board {
+  forward now, pause
+
+  fn send(edit self, command: [u8], data: [u8]) {
+    @stumble()
+    Board.send(command, data)
+    @stumble()
+  }
+
+  fn receive(edit self, command: [u8], edit data: [u8]) {
+    @stumble()
+    Board.receive(command, edit data)
+    @stumble()
+  }
+}
+
+// Reads from an erasing chip that takes its longest time, until the erase is over.
+fn check_unsteady_reads(seed: u64) {
+  var rng = random.new(seed)
+  model = Model {
+    capacity: 8192,
+    margin: 1,
+    suspend_latency: u16(rng.below(300)),
+    min_run: u16(rng.below(300)),
+    erases: [EraseCommand { opcode: 0x20, size: 4096, micros: u32(rng.between(300, 5000)) }],
+  }
+
+  with Board = used_chip(model) {
+    var activity = erasing(), out = [u8(0); 16]
+    described = chip()
+    while not is_first_sector_blank() {
+      with Board = UnsteadyBoard { rng: random.new(rng.next()) } {
+        activity.read_urgently(described, 4096, edit out) catch e { expect e == :bus_error }
+      }
+    }
+
+    expect Board.lost_runs == 0
+  }
+}
+
+test "glitches and interrupts don't make a healthy chip look slow, or cut a run short" (seed: u64) {
+  check_unsteady_reads(seed)
+}
+
+// With these, time that the chip spent stopping or suspended was once counted as a run.
+test "a suspension that fails on the bus and still arrives isn't timed as work" {
+  check_unsteady_reads(each(15, 112, 150_000, 1_652_524_401_986_619_833))
 }

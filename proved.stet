@@ -39,6 +39,7 @@ pub fn count_one_run(edit watch: Stopwatch, start: Nanos, stop: Nanos) -> Int? {
   // counts something, so endless suspensions can't hide a slow one.
   claim if result is some(counted) { 0 < counted <= stop - start }
 
+  watch.cancel_run()
   watch.resume(start / 1000)
   earlier = watch.elapsed(start / 1000)
   if not watch.try_suspend(stop / 1000) { return none }

@@ -4,6 +4,7 @@
 pub module
 
 import crc
+import random
 import ./board { Board, BusError, Micros }
 
 // How many times longer than the typical times the table says that the longest are.
@@ -65,6 +66,7 @@ pub data Glitch { transfer: Int, arrives: Bool }
 pub data WornByte { address: Size, value: u8 }
 
 // These times are in nanoseconds. `left` is the work that remained when the run began, at `since`.
+// For an erase that's stopping, that's when it will have stopped.
 data Erasure { block: Block, left: Int, since: Int }
 
 type State = idle | programming(Int) | erasing(Erasure) | stopping(Erasure) | suspended(Erasure)
@@ -77,6 +79,9 @@ pub shared type Chip {
   pub is_write_protected: Bool = false,
   // How many times longer than is typical a program or an erase takes.
   pub slowdown: Size = 1,
+  // With these, a program, an erase or a suspension takes any time that the table allows. Without
+  // them, work takes its typical time, and a suspension takes the whole latency.
+  pub dice: random.Rng? = none,
   // The usual bus runs at 50 MHz.
   pub nanos_per_byte: Size = 160,
   pub glitch: Glitch? = none,
@@ -85,6 +90,8 @@ pub shared type Chip {
   pub readonly erased: List<Block> = [],
   pub readonly programs: Int = 0,
   pub readonly suspensions: Int = 0,
+  // How many of those came before the minimum run was over.
+  pub readonly lost_runs: Int = 0,
   // The typical times of all the programs and erases so far.
   pub readonly work_micros: Int = 0,
   nanos: Int = 0,
@@ -101,6 +108,9 @@ pub fn Chip.new(take model: Model = Model {}) -> Chip {
 
 // Returns the time on the board's clock.
 pub fn Chip.micros(self) -> Micros { @nanos / 1000 }
+
+// Returns whether an erase has been told to stop, and has neither finished nor been resumed since.
+pub fn Chip.is_held_up(self) -> Bool { @state is :stopping(_) | :suspended(_) }
 
 pub Chip is Board {
   fn send(edit self, command: [u8], data: [u8]) fails BusError {
@@ -140,9 +150,7 @@ fn Chip.advance(edit self, nanos: Int) {
       @memory[erasure.block.address..][..erasure.block.size].fill(0xff)
       @state = :idle
     }
-    :stopping(erasure) => if @nanos >= erasure.since + Int(@model.suspend_latency) * 1000 {
-      @state = :suspended(erasure)
-    }
+    :stopping(erasure) => if @nanos >= erasure.since { @state = :suspended(erasure) }
     :idle | :suspended(_) => {}
   }
 
@@ -200,7 +208,7 @@ fn Chip.program(edit self, address: Int, data: [u8]) {
   for at, byte in data { @memory[address + at] &= byte }
   @programs += 1
   @work_micros += @model.program_micros
-  @state = :programming(@nanos + Int(@model.program_micros) * 1000 * @slowdown)
+  @state = :programming(@nanos + @work_nanos(@model.program_micros))
 }
 
 fn Chip.erase(edit self, opcode: u8, address: Int) {
@@ -210,16 +218,41 @@ fn Chip.erase(edit self, opcode: u8, address: Int) {
   block = Block { address, size: command.size }
   @erased.push(block)
   @work_micros += command.micros
-  @state = :erasing(Erasure { block, left: Int(command.micros) * 1000 * @slowdown, since: @nanos })
+  @state = :erasing(Erasure { block, left: @work_nanos(command.micros), since: @nanos })
+
+  // Until the erase is over, each byte is neither what it was nor blank.
+  for edit byte in @memory[address..address + block.size] { byte = ~byte & 0x7f }
+}
+
+fn Chip.work_nanos(edit self, typical_micros: Int) -> Int {
+  typical = typical_micros * 1000
+  @pick_nanos(typical, typical * @model.margin) * @slowdown
+}
+
+// The extremes are picked as often as all the times between them.
+fn Chip.pick_nanos(edit self, usual: Int, longest: Int) -> Int {
+  edit dice = @dice else return usual
+  match dice.below(4) {
+    0 => 0
+    1 => longest
+    else => dice.between(0, longest)
+  }
 }
 
 fn Chip.suspend(edit self) {
   if not @model.can_suspend { panic("a chip that can't suspend was told to") }
   :erasing(erasure) = @state else return
   run = @nanos - erasure.since
-  progress = if run >= Int(@model.min_run) * 1000 { run } else { 0 }
-  @state = :stopping(Erasure { ..erasure, left: erasure.left - progress, since: @nanos })
+  is_too_soon = run < Int(@model.min_run) * 1000
   @suspensions += 1
+  @lost_runs += Int(is_too_soon)
+
+  // An erase that's nearly over finishes instead. Any other gets no further while it's stopping.
+  latency = Int(@model.suspend_latency) * 1000
+  delay = @pick_nanos(latency, latency)
+  left = erasure.left - if is_too_soon { 0 } else { run }
+  if left <= delay { return }
+  @state = :stopping(Erasure { ..erasure, left, since: @nanos + delay })
 }
 
 fn Chip.resume(edit self) {

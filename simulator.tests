@@ -1,3 +1,4 @@
+import random
 import ./parameters
 
 with Board = Chip.new()
@@ -43,4 +44,51 @@ test "an erase that's always suspended too soon never finishes" {
   }
 
   expect status() == if run < 100 { 1 } else { 0 }
+  expect Board.lost_runs == if run < 100 { 1000 } else { 0 }
+}
+
+test "a block that's being erased is neither as it was nor blank" {
+  byte: u8 = each(0, 0x7f, 0x80, 0xff)
+  Board.memory.fill(byte)
+  write([0x20, 0, 0x10, 0], [])
+  expect Board.memory[0x1000..0x2000].all(found => found != byte and found != 0xff)
+  expect Board.memory[0xfff] == byte and Board.memory[0x2000] == byte
+}
+
+test "an erase that's nearly over finishes within the suspend latency" {
+  left = each(10, 30)
+  write([0x20, 0, 0, 0], [])
+  Board.pause(45_000 - left)
+  Board.send([0x75], [])
+  Board.pause(20)
+  expect status() == if left < 20 { 0 } else { 4 }
+}
+
+// Waits until the chip isn't busy, and returns how long that took.
+fn time_busy() -> Int {
+  start = Board.now()
+  while status() == 1 { Board.pause(1) }
+  Board.now() - start
+}
+
+test "with dice, a program takes anything from no time to its longest" {
+  (Board.dice, Board.nanos_per_byte) = (random.new(1), 0)
+  times = List.filled_by(30, _ => {
+    write([0x02, 0, 0, 0], [0])
+    time_busy()
+  })
+
+  expect times.min() == 0 and times.max() == 7000 and Set.of(times).size > 5
+}
+
+test "with dice, a suspension takes anything from no time to the whole latency" {
+  write([0x20, 0, 0, 0], [])
+  (Board.dice, Board.nanos_per_byte) = (random.new(1), 0)
+  times = List.filled_by(30, _ => {
+    Board.send([0x7a], [])
+    Board.send([0x75], [])
+    time_busy()
+  })
+
+  expect times.min() == 0 and times.max() == 20 and Set.of(times).size > 5
 }

@@ -11,7 +11,7 @@ pub type Stopwatch {
   min_run: u16,
   // The total of the runs that have ended, by the clock, and how many there were.
   ran: Int = 0,
-  suspensions: Int = 0,
+  pub readonly suspensions: Int = 0,
   pub readonly is_running: Bool = false,
   // When it last started or stopped.
   since: Micros,
@@ -37,18 +37,28 @@ pub fn Stopwatch.elapsed(self, now: Micros) -> Int {
   @ran - @suspensions + if @is_running { now - @since } else { 0 }
 }
 
-// Begins a run. If one had begun already, the chip must have stopped unseen, and it isn't counted.
+// Begins a run.
 pub fn Stopwatch.resume(edit self, now: Micros) {
+  proved require not @is_running
+
   claim @ran == old @ran and @is_running and @since == now
-  claim @history.paused == old @history.paused + if old @is_running { 0 } else { now - old @since }
+  claim @history.paused == old @history.paused + now - old @since
 
-  if not @is_running {
-    @last_pause = now - @since
-    @history = proof_only(History { paused: @history.paused + @last_pause })
-  }
-
+  @last_pause = now - @since
+  @history = proof_only(History { paused: @history.paused + @last_pause })
   @is_running = true
   @since = now
+}
+
+// Takes back any run that's being timed, for a chip that turns out to have stopped unseen. The
+// pause before it goes on.
+pub fn Stopwatch.cancel_run(edit self) {
+  claim @ran == old @ran and not @is_running
+
+  if not @is_running { return }
+  @history = proof_only(History { paused: @history.paused - @last_pause })
+  @is_running = false
+  @since -= @last_pause
 }
 
 // Returns how much longer this run has to go on. It's given one more tick, as it may have begun at

@@ -6,6 +6,7 @@ import flash/simulator { Chip, EraseCommand, Model }
 pub data Update { address: Int, data: List<u8> }
 
 // Its times needn't be sensible, so a larger erase may be quicker or far slower than its parts.
+// Its work takes the typical times, the longest, or any that the table allows.
 pub fn any_chip(edit rng: Rng) -> Chip {
   page_size = 1 << rng.below(4)
   sector_size = page_size << rng.below(3)
@@ -26,10 +27,18 @@ pub fn any_chip(edit rng: Rng) -> Chip {
     can_suspend: rng.chance(0.8),
     suspend_latency: u16(rng.below(20)),
     min_run: u16(rng.below(40)),
+    margin: if rng.chance(0.5) { 1 } else { u16(rng.between(2, 10)) },
     erases,
   }
 
   var chip = Chip.new(model)
+  chip.nanos_per_byte = rng.below(1 << rng.below(10))
+  match rng.below(3) {
+    0 => chip.slowdown = model.margin
+    1 => chip.dice = random.new(rng.below(1 << 32))
+    else => {}
+  }
+
   for page in 0..chip.memory.size by page_size {
     if rng.chance(0.7) {
       chip.memory[page..page + page_size].copy_from(rng.bytes(page_size))
