@@ -9,6 +9,7 @@ import ./stopwatch { Stopwatch }
 
 // `suspend` is none for work that a read has to wait for.
 type Work { timing: Timing, suspend: Suspend?, watch: Stopwatch }
+  claim if @suspend is some(rules) { @watch.min_run == rules.min_run }
 
 // Returns how long the chip could stay busy because it has been told to suspend.
 fn Work.time_to_stop(self) -> u16 {
@@ -16,17 +17,30 @@ fn Work.time_to_stop(self) -> u16 {
 }
 
 pub type Activity { poll_interval: Micros, work: Work? = none }
+  // Work keeps the times and the rules that it was started with.
+  claim every method except [start_program, start_erase] {
+    if @work is some(work) {
+      old @work is some(was) and work.timing == was.timing and work.suspend == was.suspend
+    }
+  }
 
 pub fn Activity.new(poll_interval: Micros) -> Activity { Activity { poll_interval } }
 
 // Writes have to be enabled first, as they do for an erase.
 pub fn Activity.start_program(edit self, chip: Parameters, address: Int, data: [u8]) {
+  claim @work is some(work) and work.timing == chip.program and work.suspend is none
+
   // This is noted before it's sent, since a transfer that fails may still have arrived.
   @work = Work { timing: chip.program, suspend: none, watch: Stopwatch.new(Board.now()) }
   commands.program(chip, address, data)
 }
 
 pub fn Activity.start_erase(edit self, chip: Parameters, kind: Erase, address: Int) {
+  // If it can be suspended at all, that's by the chip's own rules.
+  claim @work is some(work)
+    and work.timing == kind.timing
+    and (work.suspend is none or work.suspend == chip.suspend)
+
   is_long = chip.suspend is some(rules) and kind.timing.typical > rules.latency
   suspend = if is_long { chip.suspend } else { none }
   watch = Stopwatch.new(Board.now(), suspend?.min_run else 0)
@@ -37,6 +51,21 @@ pub fn Activity.start_erase(edit self, chip: Parameters, kind: Erase, address: I
 // Returns whether the chip has finished, and resumes it if it's suspended. The work is timed from
 // the first poll, so that a slow bus doesn't count against the chip.
 pub fn Activity.poll(edit self) -> Bool {
+  // Work is only over once the chip says so.
+  claim if old @work is not none and @work is none { last commands.status returned :ready }
+  claim if succeeds { result == (@work is none) }
+
+  // A chip that's found suspended is resumed, and its run is only timed from after that.
+  claim if succeeds {
+    after commands.status returned :suspended { Board.send([0x7a], []) returned _ }
+  }
+
+  claim if succeeds {
+    after commands.resume returned _ {
+      @work is some(work) and last Board.now returned now and work.watch.since == now
+    }
+  }
+
   edit work = @work else return true
 
   // The clock is read first, or an interrupt after the status could make finished work look late.
@@ -75,6 +104,24 @@ pub fn Activity.finish(edit self) {
 
 // Reads as soon as the chip's work allows. The bytes mustn't be in a block that's being erased.
 pub fn Activity.read_urgently(edit self, chip: Parameters, address: Int, edit out: [u8]) {
+  // The chip has stopped for the read, and isn't left suspended afterward.
+  claim before commands.read_data {
+    old @work is none or (last commands.status returned status and status is not :busy)
+  }
+
+  claim if succeeds and old @work is not none {
+    last commands.status returned status and status is not :suspended
+  }
+
+  // It's only suspended once the clock has shown that this run is longer than the minimum.
+  claim before commands.suspend { last Stopwatch.try_suspend returned true }
+  claim before Stopwatch.try_suspend(watch, now) {
+    Board.now returned now
+      and old @work is some(work)
+      and work.suspend is some(rules)
+      and watch.min_run == rules.min_run
+  }
+
   @make_way()
   commands.read_data(chip, address, edit out)
 

@@ -11,7 +11,18 @@ const suspended_bit: u8 = 4
 
 pub type Status = ready | busy | suspended
 
+// What a status byte means, by CHIP.md.
+spec fn status_in(byte: u8) -> Status {
+  if byte % 2 == 1 { :busy } else if byte / 4 % 2 == 1 { :suspended } else { :ready }
+}
+
 pub fn status() -> Status {
+  claim if succeeds {
+    any Board.receive(command, answer) returned _ {
+      command == [0x05] and answer.size == 1 and result == status_in(answer[0])
+    }
+  }
+
   bits = status_bits()
   if (bits & busy_bit) != 0 { return :busy }
   if (bits & suspended_bit) != 0 { :suspended } else { :ready }

@@ -27,8 +27,12 @@ internal fn take_turn(job: Job, edit activity: Activity, on_turn: fn(edit Reader
 
 // Fills `out` with the bytes from `address` on, as they will be once the update has succeeded.
 pub fn Reader.read(edit self, address: Int, edit out: [u8]) fails Problem uses board.Board {
-  // The chip is only suspended with the stopwatch's leave.
+  // The chip is only suspended with the stopwatch's leave, and isn't left that way.
   claim before commands.suspend { last Stopwatch.try_suspend returned true }
+  claim if succeeds {
+    not commands.suspend called
+      or (last commands.status returned status and status is not :suspended)
+  }
 
   check_range(@job.chip, address, out.size)
 

@@ -8,13 +8,13 @@ import ./board { Micros }
 spec data History { paused: Int }
 
 pub type Stopwatch {
-  min_run: u16,
+  pub readonly min_run: u16,
   // The total of the runs that have ended, by the clock, and how many there were.
   ran: Int = 0,
   pub readonly suspensions: Int = 0,
   pub readonly is_running: Bool = false,
   // When it last started or stopped.
-  since: Micros,
+  pub readonly since: Micros,
   last_pause: Int = 0,
   history: ProofOnly<History> = proof_only(History { paused: 0 }),
 }
