@@ -42,6 +42,8 @@ fn main() {
 
 Calls fail with a `flash.Problem` (problem.stet). For real hardware, provide the four operations of `Board` (board.stet): send, receive, read a clock and pause. demo/main.stet runs the same code on three different chips, and `stet build demo/main.stet -o tmp/demo` builds it.
 
+**Turns.** An update goes no further until `on_turn` returns. An erase that has begun finishes however long a turn reads for, but the next step doesn't start. So a turn that reads until its queue is empty can keep an erase from ever starting, if requests arrive as fast as they're served. Make a limited number of reads in each turn, and leave the rest for the next.
+
 **Memory.** A probe allocates one sector of scratch memory, and 16 bytes of plan for each sector of the largest block, or 4,352 bytes in all for a usual chip. Updates also use a 256-byte buffer on the stack.
 
 **Power cuts.** An update isn't atomic. A power cut can lose any of the sectors that the range touches, with the neighbors in them, but no other sector.

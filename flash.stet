@@ -56,6 +56,7 @@ pub fn Driver.update(edit self, address: Int, data: [u8]) fails Problem uses boa
 
 // Updates as `update` does, and keeps calling `on_turn`, which can make urgent reads. That has to
 // handle its own failures, since an update that stopped halfway would leave neighbors erased.
+// The update goes no further until a turn returns, so limit the reads that one turn makes.
 pub fn Driver.update_with_reads(edit self, address: Int, data: [u8], on_turn: fn(edit Reader))
     fails Problem uses board.Board {
   claim before Board.send(command, sent) { stays_in_page(old @chip, command, sent) } except [

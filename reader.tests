@@ -45,6 +45,30 @@ test "an erase finishes even if one turn never stops reading" {
   expect Board.suspensions > 100
 }
 
+test "an update waits for a turn, so an erase doesn't start while one goes on reading" {
+  var driver = flash.probe(), requests = 10_000
+  driver.update_with_reads(0, List.filled(4096, u8(0xff)), (edit reader) => {
+    while requests > 0 {
+      _ = reader.bytes_at(4096, 1024)
+      requests -= 1
+      expect Board.erased == []
+    }
+  })
+
+  expect requests == 0 and Board.memory[..4096].all(byte => byte == 0xff)
+}
+
+test "an update finishes under endless requests, if each turn serves only a few" {
+  var driver = flash.probe()
+  data = noise(4096)
+  driver.update_with_reads(0, data, (edit reader) => {
+    for _ in 0..4 { _ = reader.bytes_at(4096, 1024) }
+    expect Board.now() < 150_000
+  })
+
+  expect Board.suspensions > 200 and Board.memory[..4096] == data
+}
+
 test "a long turn isn't taken for a timeout" {
   var driver = flash.probe()
   expect driver.update_with_reads(5000, noise(10), _ => Board.pause(60_000_000)) succeeds
