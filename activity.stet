@@ -36,6 +36,8 @@ pub fn Activity.start_program(edit self, chip: Parameters, address: Int, data: [
 }
 
 pub fn Activity.start_erase(edit self, chip: Parameters, kind: Erase, address: Int) {
+  proved require chip.can_erase(kind, address)
+
   // If it can be suspended at all, that's by the chip's own rules.
   claim @work is some(work)
     and work.timing == kind.timing

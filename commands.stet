@@ -4,6 +4,7 @@ import ./board { Board }
 import ./opcodes
 import ./parameters { Erase, Parameters }
 import ./problem { Problem }
+import ./transfers { Span, address_in, target_of }
 
 const busy_bit: u8 = 1
 const writes_enabled_bit: u8 = 2
@@ -51,11 +52,21 @@ pub fn enable_writes() {
 }
 
 pub fn program(chip: Parameters, address: Int, data: [u8]) {
+  claim before Board.send(command, sent) {
+    target_of(chip, command, sent) == Span { start: address, end: address + data.size }
+  }
+
   command = addressed(chip, opcodes.program, address)
   send(command[..1 + chip.address_size], data)
 }
 
 pub fn erase(chip: Parameters, kind: Erase, address: Int) {
+  proved require chip.can_erase(kind, address)
+
+  claim before Board.send(command, sent) {
+    target_of(chip, command, sent) == Span { start: address, end: address + kind.size }
+  }
+
   command = addressed(chip, kind.opcode, address)
   send(command[..1 + chip.address_size], [])
 }
@@ -72,6 +83,8 @@ pub fn resume() {
 // Returns an opcode and then an address. If that takes three bytes, the last byte is spare.
 fn addressed(chip: Parameters, opcode: u8, address: Int) -> [u8; 5] {
   require 0 <= address < chip.capacity
+
+  claim result[0] == opcode and address_in(chip, result[..1 + chip.address_size]) == address
 
   bytes = u32(address).be_bytes()
   if chip.address_size == 4 {

@@ -9,6 +9,7 @@ import ./parameters
 import ./job { Job }
 import ./problem
 import ./reader { check_range }
+import ./transfers { sectors_of, stays_inside }
 import ./updater { Workspace }
 
 pub type Reader = reader.Reader
@@ -32,6 +33,7 @@ pub data Options {
 
 // It's unique because a copy wouldn't know what the original had told the chip to do.
 pub unique type Driver { pub readonly chip: Parameters, activity: Activity, workspace: Workspace }
+  claim @workspace.suits(@chip)
 
 // Asks the chip to describe itself, and returns a driver for it.
 pub fn probe(options: Options = Options {}) -> Driver fails Problem uses board.Board {
@@ -63,6 +65,16 @@ pub fn Driver.update_with_reads(edit self, address: Int, data: [u8], on_turn: fn
     on_turn,
   ]
 
+  // No program or erase lands outside the sectors that the range touches, even in a recovery.
+  spec touched = sectors_of(old @chip, address, data.size)
+  claim before Board.send(command, sent) {
+    stays_inside(old @chip, command, sent, touched)
+  } except [on_turn]
+
+  claim if @needs_recovery() and not (old self).needs_recovery() {
+    @workspace.block_at_risk().is_inside(touched)
+  }
+
   // An update that only has bits to clear erases nothing.
   claim before commands.erase { job.sets_bits returned true } except [on_turn]
 
@@ -79,6 +91,9 @@ pub fn Driver.needs_recovery(self) -> Bool { @workspace.needs_recovery() }
 // Puts back any neighbors that a failed update left erased. It can be tried again if it fails.
 pub fn Driver.recover(edit self) fails Problem uses board.Board {
   claim before Board.send(command, sent) { stays_in_page(old @chip, command, sent) }
+  claim before Board.send(command, sent) {
+    stays_inside(old @chip, command, sent, (old @workspace).block_at_risk())
+  }
 
   @workspace.recover(edit @activity, @chip)
 }

@@ -2,10 +2,12 @@
 // `on_turn` after every chunk that it reads, and after every poll of a busy chip.
 
 import ./activity { Activity }
+import ./board { Board }
 import ./commands
 import ./parameters { Erase, Parameters }
 import ./problem { Problem }
 import ./reader { Reader, take_turn }
+import ./transfers { Span, stays_inside }
 
 // The chip is read through a buffer of this size on the stack, so as to leave the scratch memory
 // free for neighbors.
@@ -144,6 +146,12 @@ pub fn Job.erase(
   address: Int,
   on_turn: fn(edit Reader),
 ) {
+  proved require @chip.can_erase(kind, address)
+
+  claim before Board.send(command, sent) {
+    stays_inside(@chip, command, sent, Span { start: address, end: address + kind.size })
+  } except [on_turn]
+
   activity.start_erase(@chip, kind, address)
   @wait(edit activity, on_turn)
 }
@@ -158,6 +166,10 @@ pub fn Job.write(
   on_turn: fn(edit Reader),
   may_match: Bool = false,
 ) {
+  claim before Board.send(command, sent) {
+    stays_inside(@chip, command, sent, Span { start: address, end: address + bytes.size })
+  } except [on_turn]
+
   var at = address
   while at < address + bytes.size {
     stop = next_boundary(at, @chip.page_size, address + bytes.size)

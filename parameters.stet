@@ -35,12 +35,24 @@ pub type Parameters {
   claim @erases.size > 0 and @erases[0].size == @sector_size
   claim @erases[@erases.size - 1].size >= @sector_size
   claim every erase in @erases { not opcodes.is_reserved(erase.opcode) }
+  claim has_one_meaning_each(@erases)
+
+spec fn has_one_meaning_each(erases: [Erase]) -> Bool {
+  every a in erases {
+    every b in erases { a.opcode != b.opcode or a == b }
+  }
+}
 
 pub fn Parameters.largest_block(self) -> BlockSize { @erases[@erases.size - 1].size }
 
 // Returns the command that erases this many sectors at once, if the chip has one.
 pub fn Parameters.erase_of(self, sectors: Int) -> Erase? {
   @erases.first_where(erase => erase.size / @sector_size == sectors)
+}
+
+// Says that this is one of the chip's commands, and that one of its blocks starts at `address`.
+pub spec fn Parameters.can_erase(self, kind: Erase, address: Int) -> Bool {
+  @erases.has(kind) and address % kind.size == 0
 }
 
 // Why a parameter table was refused.
@@ -98,10 +110,13 @@ fn parse_erases(entries: [u8], capacity: BlockSize) -> List<Erase> fails Flaw {
     }
   }
 
+  claim if succeeds { has_one_meaning_each(result) }
   claim if succeeds and result.size > 0 { result[0].size <= result[result.size - 1].size }
 
   var erases = List<Erase>()
   for index in 0..entries.size / entry_size {
+    invariant has_one_meaning_each(erases)
+
     entry = entries[index * entry_size..]
     opcode = entry[0]
 

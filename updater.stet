@@ -1,13 +1,17 @@
 // Carries out an update. For each of the chip's largest blocks, it surveys the sectors that the
 // range touches, has their erases planned, and follows the plan.
 
+part proofs/updater
+
 import ./activity { Activity }
+import ./board { Board }
 import ./commands
 import ./job { Job, is_blank, next_boundary, sets_bits }
 import ./parameters { Erase, Parameters }
 import ./planner { Sector, Survey }
 import ./problem { Problem }
 import ./reader { Reader, overlay }
+import ./transfers { Span, sectors_of, stays_inside }
 
 // The size of a Sector and of an item of the plan.
 const notes_per_sector = 16
@@ -15,7 +19,9 @@ const notes_per_sector = 16
 // A block that's to be erased. The range covers it from `start` to `end`, and the scratch memory
 // has the neighbors on each side, one after the other.
 type Rewrite { kind: Erase, block: Int, start: Int, end: Int }
+  claim 0 <= @block <= @start <= @end <= @block + @kind.size
 
+spec fn Rewrite.span(self) -> Span { Span { start: @block, end: @block + @kind.size } }
 fn Rewrite.head_size(self) -> Int { @start - @block }
 fn Rewrite.saved_size(self) -> Int { @kind.size - (@end - @start) }
 
@@ -28,6 +34,23 @@ pub type Workspace {
   // This is set for as long as the scratch memory has the only copy of some neighbors.
   at_risk: Rewrite? = none,
 }
+
+// Says that a recovery would make an erase that this chip does.
+pub spec fn Workspace.suits(self, chip: Parameters) -> Bool {
+  if @at_risk is some(rewrite) { chip.can_erase(rewrite.kind, rewrite.block) } else { true }
+}
+
+// Returns the block that a recovery would rewrite, or no bytes if there's none.
+pub spec fn Workspace.block_at_risk(self) -> Span {
+  if @at_risk is some(rewrite) { rewrite.span() } else { Span { start: 0, end: 0 } }
+}
+
+// Says that any block that's at risk is one of the chip's, among the sectors that the job touches.
+spec fn Workspace.risks_only(self, job: Job) -> Bool {
+  @at_risk is none or (@suits(job.chip) and @block_at_risk().is_inside(touched(job)))
+}
+
+spec fn touched(job: Job) -> Span { sectors_of(job.chip, job.address, job.data.size) }
 
 pub fn Workspace.new(chip: Parameters, max_memory: Size) -> Workspace {
   count = chip.largest_block() / chip.sector_size
@@ -42,8 +65,18 @@ pub fn Workspace.new(chip: Parameters, max_memory: Size) -> Workspace {
 }
 
 pub fn Workspace.run(edit self, edit activity: Activity, job: Job, on_turn: fn(edit Reader)) {
+  proved require job.address >= 0 and @at_risk is none
+
+  claim before Board.send(command, sent) {
+    stays_inside(job.chip, command, sent, touched(job))
+  } except [on_turn]
+
+  claim @risks_only(job) and (fails or @at_risk is none)
+
   var at = job.address
   while at < job.end() {
+    invariant job.address <= at and @at_risk is none
+
     stop = next_boundary(at, job.chip.largest_block(), job.end())
     @update_block(edit activity, job, at, stop, on_turn)
     at = stop
@@ -59,6 +92,14 @@ fn Workspace.update_block(
   end: Int,
   on_turn: fn(edit Reader),
 ) {
+  proved require 0 <= job.address <= start < end <= job.address + job.data.size and @at_risk is none
+
+  claim before Board.send(command, sent) {
+    stays_inside(job.chip, command, sent, touched(job))
+  } except [on_turn]
+
+  claim @risks_only(job) and (fails or @at_risk is none)
+
   size = job.chip.sector_size
   base = start - start % size
   count = (end - base).ceil_div(size)
@@ -71,12 +112,21 @@ fn Workspace.update_block(
 
   _ = planner.choose(job.chip, survey, edit @plan[..count])
 
+  prove base % size == 0 and touched(job).start <= base
+  prove end <= base + count * size <= touched(job).end and base + (count - 1) * size < end
+
   var index = 0
   while index < count {
+    invariant index >= 0 and @at_risk is none
+
     address = base + index * size
     span = @plan[index]
     if span > 0 {
-      @rewrite(edit activity, job, address, span, on_turn)
+      kind = job.chip.erase_of(span) else panic("a plan only has erases that the chip does")
+      prove index + span <= count and (base % job.chip.largest_block() / size + index) % span == 0
+      proof block_is_aligned(job.chip, base, index, span, kind)
+      prove base <= address < end and base + size <= address + kind.size <= base + count * size
+      @rewrite(edit activity, job, kind, address, on_turn)
     } else if @sectors[index].is_changed {
       (from, to) = (max(address, start), min(address + size, end))
       may_match = @sectors[index].extra_programs > 0
@@ -175,11 +225,19 @@ fn Workspace.rewrite(
   edit self,
   edit activity: Activity,
   job: Job,
+  kind: Erase,
   block: Int,
-  span: Int,
   on_turn: fn(edit Reader),
 ) {
-  kind = job.chip.erase_of(span) else panic("a plan only has erases that the chip does")
+  spec span = Span { start: block, end: block + kind.size }
+  proved require block >= 0 and job.chip.can_erase(kind, block) and @at_risk is none
+  proved require block <= job.address + job.data.size and job.address <= block + kind.size
+
+  claim before Board.send(command, sent) { stays_inside(job.chip, command, sent, span) } except [
+    on_turn,
+  ]
+  claim @at_risk is none or (fails and @suits(job.chip) and @block_at_risk() == span)
+
   (start, end) = (max(block, job.address), min(block + kind.size, job.end()))
   rewrite = Rewrite { kind, block, start, end }
   (head_size, saved_size) = (rewrite.head_size(), rewrite.saved_size())
@@ -199,6 +257,14 @@ fn Workspace.erase_keeping_neighbors(
   rewrite: Rewrite,
   on_turn: fn(edit Reader),
 ) {
+  proved require job.chip.can_erase(rewrite.kind, rewrite.block)
+
+  claim before Board.send(command, sent) {
+    stays_inside(job.chip, command, sent, rewrite.span())
+  } except [on_turn]
+
+  claim @at_risk is none or (fails and (@at_risk == rewrite or @at_risk == old @at_risk))
+
   // A write-protected chip fails here, before anything is at risk.
   commands.enable_writes()
   (head_size, saved_size) = (rewrite.head_size(), rewrite.saved_size())
@@ -215,6 +281,14 @@ pub fn Workspace.needs_recovery(self) -> Bool { @at_risk is not none }
 
 // The block is erased again, since there's no telling how far the failed update got with it.
 pub fn Workspace.recover(edit self, edit activity: Activity, chip: Parameters) {
+  proved require @suits(chip)
+
+  claim before Board.send(command, sent) {
+    stays_inside(chip, command, sent, (old self).block_at_risk())
+  }
+
+  claim @at_risk is none or (fails and @at_risk == old @at_risk)
+
   rewrite = @at_risk else return
   activity.finish()
   job = Job { chip, address: rewrite.start, data: [] }
