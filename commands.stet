@@ -41,6 +41,12 @@ fn status_bits() -> u8 {
 pub fn read_table(edit out: [u8]) { receive([opcodes.read_table, 0, 0, 0], edit out) }
 
 pub fn read_data(chip: Parameters, address: Int, edit out: [u8]) {
+  claim if succeeds {
+    any Board.receive(command, found) returned _ {
+      address_in(chip, command) == address and command[0] == 0x03 and found == out
+    }
+  }
+
   command = addressed(chip, opcodes.read_data, address)
   receive(command[..1 + chip.address_size], edit out)
 }
@@ -54,6 +60,7 @@ pub fn enable_writes() {
 pub fn program(chip: Parameters, address: Int, data: [u8]) {
   claim before Board.send(command, sent) {
     target_of(chip, command, sent) == Span { start: address, end: address + data.size }
+      and command[0] == 0x02
   }
 
   command = addressed(chip, opcodes.program, address)

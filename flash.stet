@@ -9,7 +9,7 @@ import ./parameters
 import ./job { Job }
 import ./problem
 import ./reader { check_range }
-import ./transfers { sectors_of, stays_inside }
+import ./transfers { erases_for_a_reason, sectors_of, stays_inside }
 import ./updater { Workspace }
 
 pub type Reader = reader.Reader
@@ -75,8 +75,10 @@ pub fn Driver.update_with_reads(edit self, address: Int, data: [u8], on_turn: fn
     @workspace.block_at_risk().is_inside(touched)
   }
 
-  // An update that only has bits to clear erases nothing.
-  claim before commands.erase { job.sets_bits returned true } except [on_turn]
+  // A block is only erased once a byte of the range, inside that block, was read and lacked a bit.
+  claim before Board.send(command, sent) {
+    erases_for_a_reason(old @chip, command, sent, address, data)
+  } except [on_turn]
 
   check_range(@chip, address, data.size)
   if @needs_recovery() { fail Problem.needs_recovery }

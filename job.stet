@@ -7,7 +7,7 @@ import ./commands
 import ./parameters { Erase, Parameters }
 import ./problem { Problem }
 import ./reader { Reader, take_turn }
-import ./transfers { Span, stays_inside }
+import ./transfers { Span, block_erased_by, erases_only, stays_inside, was_found_lacking }
 
 // The chip is read through a buffer of this size on the stack, so as to leave the scratch memory
 // free for neighbors.
@@ -74,7 +74,9 @@ pub fn Job.compare(
   wanted: [u8],
   on_turn: fn(edit Reader),
 ) -> Change {
-  claim if succeeds and result is :set_bits { sets_bits returned true }
+  claim if succeeds and result is :set_bits {
+    any at in address..address + wanted.size { was_found_lacking(@chip, at, wanted[at - address]) }
+  }
 
   var differs = false
   can_program = @all_chunks(edit activity, address, wanted.size, on_turn, (offset, found) => {
@@ -148,8 +150,9 @@ pub fn Job.erase(
 ) {
   proved require @chip.can_erase(kind, address)
 
+  spec block = Span { start: address, end: address + kind.size }
   claim before Board.send(command, sent) {
-    stays_inside(@chip, command, sent, Span { start: address, end: address + kind.size })
+    stays_inside(@chip, command, sent, block) and erases_only(@chip, command, sent, block)
   } except [on_turn]
 
   activity.start_erase(@chip, kind, address)
@@ -168,6 +171,7 @@ pub fn Job.write(
 ) {
   claim before Board.send(command, sent) {
     stays_inside(@chip, command, sent, Span { start: address, end: address + bytes.size })
+      and block_erased_by(@chip, command, sent) is none
   } except [on_turn]
 
   var at = address

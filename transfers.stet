@@ -1,6 +1,7 @@
 // What a transfer on the bus means to the chip, for claims to use. This is written from CHIP.md,
 // and shares nothing with the code that sends commands.
 
+import ./board { Board }
 import ./parameters { Parameters }
 
 // The addresses from `start` up to `end`.
@@ -50,4 +51,53 @@ pub spec fn target_of(chip: Parameters, command: [u8], data: [u8]) -> Span? {
 pub spec fn stays_inside(chip: Parameters, command: [u8], data: [u8], allowed: Span) -> Bool {
   is_signal(command, data)
     or (target_of(chip, command, data) is some(target) and target.is_inside(allowed))
+}
+
+// Returns the block that a transfer erases, if it's an erase.
+pub spec fn block_erased_by(chip: Parameters, command: [u8], data: [u8]) -> Span? {
+  if command.first() == 0x02 { none } else { target_of(chip, command, data) }
+}
+
+// Says that a transfer erases no block but this one.
+pub spec fn erases_only(chip: Parameters, command: [u8], data: [u8], block: Span) -> Bool {
+  block_erased_by(chip, command, data) is none or block_erased_by(chip, command, data) == block
+}
+
+// Returns the chip's byte at `address`, if this transfer read it.
+pub spec fn byte_read(chip: Parameters, command: [u8], found: [u8], address: Int) -> u8? {
+  start = address_in(chip, command) else return none
+  if command[0] == 0x03 and 0 <= address - start < found.size {
+    found[address - start]
+  } else {
+    none
+  }
+}
+
+// Says that the byte at `address` has been read, and had a 0 where `wanted` has a 1.
+pub spec fn was_found_lacking(chip: Parameters, address: Int, wanted: u8) -> Bool {
+  any Board.receive(command, found) returned _ {
+    byte_read(chip, command, found, address) is some(byte) and (byte & wanted) != wanted
+  }
+}
+
+// Says that a byte in `span` has been found to need a bit set, if `data` is to be at `address`.
+pub spec fn has_bit_to_set(chip: Parameters, address: Int, data: [u8], span: Span) -> Bool {
+  any at in max(span.start, address)..min(span.end, address + data.size) {
+    was_found_lacking(chip, at, data[at - address])
+  }
+}
+
+// Says that if a transfer erases a block, that block has been found to need it.
+pub spec fn erases_for_a_reason(
+  chip: Parameters,
+  command: [u8],
+  sent: [u8],
+  address: Int,
+  data: [u8],
+) -> Bool {
+  if block_erased_by(chip, command, sent) is some(block) {
+    has_bit_to_set(chip, address, data, block)
+  } else {
+    true
+  }
 }

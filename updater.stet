@@ -6,12 +6,14 @@ part proofs/updater
 import ./activity { Activity }
 import ./board { Board }
 import ./commands
-import ./job { Job, is_blank, next_boundary, sets_bits }
+import ./job { Job, is_blank, next_boundary }
 import ./parameters { Erase, Parameters }
 import ./planner { Sector, Survey }
 import ./problem { Problem }
 import ./reader { Reader, overlay }
-import ./transfers { Span, sectors_of, stays_inside }
+import ./transfers {
+  Span, erases_for_a_reason, erases_only, has_bit_to_set, sectors_of, stays_inside,
+}
 
 // The size of a Sector and of an item of the plan.
 const notes_per_sector = 16
@@ -52,6 +54,16 @@ spec fn Workspace.risks_only(self, job: Job) -> Bool {
 
 spec fn touched(job: Job) -> Span { sectors_of(job.chip, job.address, job.data.size) }
 
+spec fn needs_erase(job: Job, start: Int, end: Int) -> Bool {
+  has_bit_to_set(job.chip, job.address, job.data, Span { start, end })
+}
+
+// Says that a transfer stays in the sectors that the job touches, and erases nothing idly.
+spec fn is_called_for(job: Job, command: [u8], sent: [u8]) -> Bool {
+  stays_inside(job.chip, command, sent, touched(job))
+    and erases_for_a_reason(job.chip, command, sent, job.address, job.data)
+}
+
 pub fn Workspace.new(chip: Parameters, max_memory: Size) -> Workspace {
   count = chip.largest_block() / chip.sector_size
   needed = chip.sector_size + count * notes_per_sector
@@ -67,9 +79,7 @@ pub fn Workspace.new(chip: Parameters, max_memory: Size) -> Workspace {
 pub fn Workspace.run(edit self, edit activity: Activity, job: Job, on_turn: fn(edit Reader)) {
   proved require job.address >= 0 and @at_risk is none
 
-  claim before Board.send(command, sent) {
-    stays_inside(job.chip, command, sent, touched(job))
-  } except [on_turn]
+  claim before Board.send(command, sent) { is_called_for(job, command, sent) } except [on_turn]
 
   claim @risks_only(job) and (fails or @at_risk is none)
 
@@ -94,9 +104,7 @@ fn Workspace.update_block(
 ) {
   proved require 0 <= job.address <= start < end <= job.address + job.data.size and @at_risk is none
 
-  claim before Board.send(command, sent) {
-    stays_inside(job.chip, command, sent, touched(job))
-  } except [on_turn]
+  claim before Board.send(command, sent) { is_called_for(job, command, sent) } except [on_turn]
 
   claim @risks_only(job) and (fails or @at_risk is none)
 
@@ -118,6 +126,7 @@ fn Workspace.update_block(
   var index = 0
   while index < count {
     invariant index >= 0 and @at_risk is none
+    invariant are_marked_rightly(job, base, @sectors, count)
 
     address = base + index * size
     span = @plan[index]
@@ -126,6 +135,15 @@ fn Workspace.update_block(
       prove index + span <= count and (base % job.chip.largest_block() / size + index) % span == 0
       proof block_is_aligned(job.chip, base, index, span, kind)
       prove base <= address < end and base + size <= address + kind.size <= base + count * size
+      prove any marked in index..index + span { @sectors[marked].needs_erase }
+      prove every marked in index..index + span {
+        if @sectors[marked].needs_erase { needs_erase(job, address, address + kind.size) }
+      } by {
+        prove needs_erase(job, base + marked * size, base + marked * size + size)
+        prove address <= base + marked * size and base + marked * size + size <= address + kind.size
+      }
+
+      prove needs_erase(job, address, address + kind.size)
       @rewrite(edit activity, job, kind, address, on_turn)
     } else if @sectors[index].is_changed {
       (from, to) = (max(address, start), min(address + size, end))
@@ -137,6 +155,14 @@ fn Workspace.update_block(
   }
 }
 
+// Says that of the first `count` sectors from `base` on, any that's marked has a bit to set.
+spec fn are_marked_rightly(job: Job, base: Int, sectors: [Sector], count: Int) -> Bool {
+  every index in 0..min(count, sectors.size) {
+    start = base + index * job.chip.sector_size
+    if sectors[index].needs_erase { needs_erase(job, start, start + job.chip.sector_size) }
+  }
+}
+
 fn survey_sectors(
   edit activity: Activity,
   job: Job,
@@ -144,10 +170,12 @@ fn survey_sectors(
   edit sectors: [Sector],
   on_turn: fn(edit Reader),
 ) {
-  claim if succeeds and sectors.any(sector => sector.needs_erase) { sets_bits returned true }
+  claim if succeeds { are_marked_rightly(job, base, sectors, sectors.size) }
 
   size = job.chip.sector_size
   for index in 0..sectors.size {
+    invariant are_marked_rightly(job, base, sectors, index)
+
     address = base + index * size
     sectors[index] = survey_sector(
       edit activity,
@@ -184,10 +212,12 @@ fn survey_sector(
   end: Int,
   on_turn: fn(edit Reader),
 ) -> Sector {
-  claim if succeeds and result.needs_erase { sets_bits returned true }
+  claim if succeeds and result.needs_erase { needs_erase(job, start, end) }
 
   var sector = Sector {}, at = start
   while at < end {
+    invariant start <= at and not sector.needs_erase
+
     stop = next_boundary(at, job.chip.page_size, end)
     wanted = job.data_in(at, stop)
     match job.compare(edit activity, at, wanted, on_turn) {
@@ -233,9 +263,10 @@ fn Workspace.rewrite(
   proved require block >= 0 and job.chip.can_erase(kind, block) and @at_risk is none
   proved require block <= job.address + job.data.size and job.address <= block + kind.size
 
-  claim before Board.send(command, sent) { stays_inside(job.chip, command, sent, span) } except [
-    on_turn,
-  ]
+  claim before Board.send(command, sent) {
+    stays_inside(job.chip, command, sent, span) and erases_only(job.chip, command, sent, span)
+  } except [on_turn]
+
   claim @at_risk is none or (fails and @suits(job.chip) and @block_at_risk() == span)
 
   (start, end) = (max(block, job.address), min(block + kind.size, job.end()))
@@ -261,6 +292,7 @@ fn Workspace.erase_keeping_neighbors(
 
   claim before Board.send(command, sent) {
     stays_inside(job.chip, command, sent, rewrite.span())
+      and erases_only(job.chip, command, sent, rewrite.span())
   } except [on_turn]
 
   claim @at_risk is none or (fails and (@at_risk == rewrite or @at_risk == old @at_risk))
