@@ -6,6 +6,8 @@ import ./commands
 import ./parameters { Erase, Parameters, Suspend, Timing }
 import ./problem { Problem }
 import ./stopwatch { Stopwatch }
+import ./transfers { Span, target_of, was_read }
+import ./witness { Witness }
 
 // `suspend` is none for work that a read has to wait for.
 type Work { timing: Timing, suspend: Suspend?, watch: Stopwatch }
@@ -16,9 +18,15 @@ fn Work.time_to_stop(self) -> u16 {
   if @watch.suspensions > 0 { @suspend?.latency else 0 } else { 0 }
 }
 
-pub type Activity { poll_interval: Micros, work: Work? = none }
+pub type Activity {
+  poll_interval: Micros,
+  work: Work? = none,
+  // Nothing that runs depends on this, so a claim holds whichever byte it starts out following.
+  pub readonly witness: ProofOnly<Witness> = proof_only(Witness { address: 0, byte: :unknown }),
+}
+  claim every method except [start_program, start_erase, read] { @witness == old @witness }
   // Work keeps the times and the rules that it was started with.
-  claim every method except [start_program, start_erase] {
+  claim every method except [start_program, start_erase, catch_up_with] {
     if @work is some(work) {
       old @work is some(was) and work.timing == was.timing and work.suspend == was.suspend
     }
@@ -30,8 +38,13 @@ pub fn Activity.new(poll_interval: Micros) -> Activity { Activity { poll_interva
 pub fn Activity.start_program(edit self, chip: Parameters, address: Int, data: [u8]) {
   claim @work is some(work) and work.timing == chip.program and work.suspend is none
 
+  spec target = Span { start: address, end: address + data.size }
+  claim before Board.send(command, sent) { target_of(chip, command, sent) == target }
+  claim @witness == (old @witness).after_writing(target)
+
   // This is noted before it's sent, since a transfer that fails may still have arrived.
   @work = Work { timing: chip.program, suspend: none, watch: Stopwatch.new(Board.now()) }
+  @witness = proof_only(@witness.after_writing(target))
   commands.program(chip, address, data)
 }
 
@@ -43,12 +56,29 @@ pub fn Activity.start_erase(edit self, chip: Parameters, kind: Erase, address: I
     and work.timing == kind.timing
     and (work.suspend is none or work.suspend == chip.suspend)
 
+  spec target = Span { start: address, end: address + kind.size }
+  claim before Board.send(command, sent) { target_of(chip, command, sent) == target }
+  claim @witness == (old @witness).after_writing(target)
+
   is_long = chip.suspend is some(rules) and kind.timing.typical > rules.latency
   suspend = if is_long { chip.suspend } else { none }
   watch = Stopwatch.new(Board.now(), suspend?.min_run else 0)
   @work = Work { timing: kind.timing, suspend, watch }
+  @witness = proof_only(@witness.after_writing(target))
   commands.erase(chip, kind, address)
 }
+
+// Reads from a chip that has finished its work.
+pub fn Activity.read(edit self, chip: Parameters, address: Int, edit out: [u8]) {
+  claim if succeeds { was_read(chip, address, out) }
+  claim @witness == if succeeds { (old @witness).after_reading(address, out) } else { old @witness }
+
+  commands.read_data(chip, address, edit out)
+  @witness = proof_only(@witness.after_reading(address, out))
+}
+
+// Takes over from a copy that was lent to a reader, which can only have moved the work along.
+pub fn Activity.catch_up_with(edit self, lent: Activity) { @work = lent.work }
 
 // Returns whether the chip has finished, and resumes it if it's suspended. The work is timed from
 // the first poll, so that a slow bus doesn't count against the chip.

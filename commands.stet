@@ -4,7 +4,7 @@ import ./board { Board }
 import ./opcodes
 import ./parameters { Erase, Parameters }
 import ./problem { Problem }
-import ./transfers { Span, address_in, target_of }
+import ./transfers { Span, address_in, target_of, was_read }
 
 const busy_bit: u8 = 1
 const writes_enabled_bit: u8 = 2
@@ -41,11 +41,7 @@ fn status_bits() -> u8 {
 pub fn read_table(edit out: [u8]) { receive([opcodes.read_table, 0, 0, 0], edit out) }
 
 pub fn read_data(chip: Parameters, address: Int, edit out: [u8]) {
-  claim if succeeds {
-    any Board.receive(command, found) returned _ {
-      address_in(chip, command) == address and command[0] == 0x03 and found == out
-    }
-  }
+  claim if succeeds { was_read(chip, address, out) }
 
   command = addressed(chip, opcodes.read_data, address)
   receive(command[..1 + chip.address_size], edit out)

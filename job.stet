@@ -48,8 +48,10 @@ fn Job.all_chunks(
 ) -> Bool {
   var buffer = [u8(0); chunk_size]
   for offset in 0..size by chunk_size {
+    invariant activity.witness.keeps(old activity.witness)
+
     length = min(chunk_size, size - offset)
-    commands.read_data(@chip, address + offset, edit buffer[..length])
+    activity.read(@chip, address + offset, edit buffer[..length])
     take_turn(self, edit activity, on_turn)
     if not matches(offset, buffer[..length]) { return false }
   }
@@ -64,6 +66,8 @@ pub fn Job.is_blank_at(
   size: Int,
   on_turn: fn(edit Reader),
 ) -> Bool {
+  claim activity.witness.keeps(old activity.witness)
+
   @all_chunks(edit activity, address, size, on_turn, (_, found) => is_blank(found))
 }
 
@@ -74,6 +78,8 @@ pub fn Job.compare(
   wanted: [u8],
   on_turn: fn(edit Reader),
 ) -> Change {
+  claim activity.witness.keeps(old activity.witness)
+  claim if succeeds and result is :nothing { activity.witness.shows(address, wanted) }
   claim if succeeds and result is :set_bits {
     any at in address..address + wanted.size { was_found_lacking(@chip, at, wanted[at - address]) }
   }
@@ -107,6 +113,9 @@ pub fn Job.verify(
   wanted: [u8],
   on_turn: fn(edit Reader),
 ) {
+  claim activity.witness.keeps(old activity.witness)
+  claim if succeeds { activity.witness.shows(address, wanted) }
+
   _ = @all_chunks(edit activity, address, wanted.size, on_turn, (offset, found) => {
     part = wanted[offset..offset + found.size]
     if found != part {
@@ -125,6 +134,9 @@ pub fn Job.save(
   edit out: [u8],
   on_turn: fn(edit Reader),
 ) {
+  claim activity.witness.keeps(old activity.witness)
+  claim if succeeds { activity.witness.shows(address, out) }
+
   _ = @all_chunks(edit activity, address, out.size, on_turn, (offset, found) => {
     out[offset..offset + found.size].copy_from(found)
     true
@@ -134,6 +146,8 @@ pub fn Job.save(
 }
 
 fn Job.wait(self, edit activity: Activity, on_turn: fn(edit Reader)) {
+  claim activity.witness == old activity.witness
+
   while not activity.poll() {
     take_turn(self, edit activity, on_turn)
     activity.pause()
@@ -155,6 +169,8 @@ pub fn Job.erase(
     stays_inside(@chip, command, sent, block) and erases_only(@chip, command, sent, block)
   } except [on_turn]
 
+  claim activity.witness == (old activity.witness).after_writing(block)
+
   activity.start_erase(@chip, kind, address)
   @wait(edit activity, on_turn)
 }
@@ -174,8 +190,15 @@ pub fn Job.write(
       and block_erased_by(@chip, command, sent) is none
   } except [on_turn]
 
+  claim activity.witness.keeps_outside(old activity.witness, address, address + bytes.size)
+  claim if succeeds { activity.witness.shows(address, bytes) }
+
   var at = address
   while at < address + bytes.size {
+    invariant address <= at <= address + bytes.size
+    invariant activity.witness.keeps_outside(old activity.witness, address, at)
+    invariant activity.witness.shows(address, bytes[..at - address])
+
     stop = next_boundary(at, @chip.page_size, address + bytes.size)
     page = bytes[at - address..stop - address]
     is_right = may_match and @compare(edit activity, at, page, on_turn) is :nothing

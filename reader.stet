@@ -8,7 +8,8 @@ import ./stopwatch { Stopwatch }
 import ./job { Job }
 import ./parameters { Parameters }
 import ./problem
-import ./board
+import ./board { Board }
+import ./transfers { is_signal }
 
 pub type Flaw = parameters.Flaw
 
@@ -20,13 +21,18 @@ pub unique type Reader { job: Job, activity: Activity }
 
 // Gives the caller a turn to read.
 internal fn take_turn(job: Job, edit activity: Activity, on_turn: fn(edit Reader)) {
+  claim activity.witness == old activity.witness
+
   var reader = Reader { job, activity }
   on_turn(edit reader)
-  activity = reader.activity
+  activity.catch_up_with(reader.activity)
 }
 
 // Fills `out` with the bytes from `address` on, as they will be once the update has succeeded.
 pub fn Reader.read(edit self, address: Int, edit out: [u8]) fails Problem uses board.Board {
+  // A read never programs or erases.
+  claim before Board.send(command, sent) { is_signal(command, sent) }
+
   // The chip is only suspended with the stopwatch's leave, and isn't left that way.
   claim before commands.suspend { last Stopwatch.try_suspend returned true }
   claim if succeeds {

@@ -63,6 +63,13 @@ pub spec fn erases_only(chip: Parameters, command: [u8], data: [u8], block: Span
   block_erased_by(chip, command, data) is none or block_erased_by(chip, command, data) == block
 }
 
+// Says that a read from `address` on has given these bytes.
+pub spec fn was_read(chip: Parameters, address: Int, bytes: [u8]) -> Bool {
+  any Board.receive(command, found) returned _ {
+    address_in(chip, command) == address and command[0] == 0x03 and found == bytes
+  }
+}
+
 // Returns the chip's byte at `address`, if this transfer read it.
 pub spec fn byte_read(chip: Parameters, command: [u8], found: [u8], address: Int) -> u8? {
   start = address_in(chip, command) else return none
