@@ -4,7 +4,7 @@ import ./board { Board }
 import ./opcodes
 import ./parameters { Erase, Parameters }
 import ./problem { Problem }
-import ./transfers { Span, address_in, target_of, was_read }
+import ./transfers { Span, address_in, is_signal, target_of, was_read }
 
 const busy_bit: u8 = 1
 const writes_enabled_bit: u8 = 2
@@ -49,7 +49,7 @@ pub fn read_data(chip: Parameters, address: Int, edit out: [u8]) {
 
 // This has to come before each program or erase.
 pub fn enable_writes() {
-  send([opcodes.enable_writes], [])
+  signal(opcodes.enable_writes)
   if (status_bits() & writes_enabled_bit) == 0 { fail Problem.write_protected }
 }
 
@@ -74,10 +74,10 @@ pub fn erase(chip: Parameters, kind: Erase, address: Int) {
   send(command[..1 + chip.address_size], [])
 }
 
-pub fn suspend() { send([opcodes.suspend], []) }
+pub fn suspend() { signal(opcodes.suspend) }
 
 pub fn resume() {
-  send([opcodes.resume], [])
+  signal(opcodes.resume)
 
   // Suspended time isn't counted toward a timeout, so such a chip would be waited for forever.
   if status() is :suspended { fail Problem.no_answer }
@@ -97,10 +97,22 @@ fn addressed(chip: Parameters, opcode: u8, address: Int) -> [u8; 5] {
   }
 }
 
+// Sends a command that changes none of the chip's bytes.
+fn signal(opcode: u8) {
+  proved require is_signal([opcode], [])
+
+  claim before Board.send(command, sent) { command == [opcode] and sent == [] }
+
+  send([opcode], [])
+}
+
 fn send(command: [u8], data: [u8]) {
   Board.send(command, data) catch _ { fail Problem.bus_error }
 }
 
 fn receive(command: [u8], edit data: [u8]) {
+  // The commands that have an answer change nothing.
+  proved require command.size > 0 and command[0] is 0x03 | 0x05 | 0x5a
+
   Board.receive(command, edit data) catch _ { fail Problem.bus_error }
 }

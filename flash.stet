@@ -11,6 +11,7 @@ import ./problem
 import ./reader { check_range }
 import ./transfers { erases_for_a_reason, sectors_of, stays_inside }
 import ./updater { Workspace }
+import ./witness { Witness }
 
 pub type Reader = reader.Reader
 pub type Problem = problem.Problem
@@ -35,6 +36,9 @@ pub data Options {
 pub unique type Driver { pub readonly chip: Parameters, activity: Activity, workspace: Workspace }
   claim @workspace.suits(@chip)
 
+// What's known of any one byte. That's its value on the chip, unless the driver has the only copy.
+spec fn Driver.witness(self) -> Witness { @workspace.view(@activity.witness) }
+
 // Asks the chip to describe itself, and returns a driver for it.
 pub fn probe(options: Options = Options {}) -> Driver fails Problem uses board.Board {
   finish_earlier_work(options)
@@ -53,6 +57,10 @@ pub fn Driver.read(edit self, address: Int, edit out: [u8]) fails Problem uses b
 
 // Makes the chip hold `data` from `address` on, and leaves every other byte as it was.
 pub fn Driver.update(edit self, address: Int, data: [u8]) fails Problem uses board.Board {
+  claim @witness().keeps_outside((old self).witness(), address, address + data.size)
+  claim if succeeds { not @needs_recovery() and @witness().shows(address, data) }
+  claim never uses Board.send except [Driver.update_with_reads]
+
   @update_with_reads(address, data, _ => {})
 }
 
@@ -61,6 +69,20 @@ pub fn Driver.update(edit self, address: Int, data: [u8]) fails Problem uses boa
 // The update goes no further until a turn returns, so limit the reads that one turn makes.
 pub fn Driver.update_with_reads(edit self, address: Int, data: [u8], on_turn: fn(edit Reader))
     fails Problem uses board.Board {
+  // Every byte outside the range keeps its value, even if the update fails.
+  claim @witness().keeps_outside((old self).witness(), address, address + data.size)
+
+  // If it succeeds, those values are all on the chip, and so is the data.
+  claim if succeeds { not @needs_recovery() and @witness().shows(address, data) }
+
+  // No command that could change a byte gets past the witness.
+  claim never uses Board.send except [
+    Activity.start_program,
+    Activity.start_erase,
+    commands.signal,
+    on_turn,
+  ]
+
   claim before Board.send(command, sent) { stays_in_page(old @chip, command, sent) } except [
     on_turn,
   ]
@@ -92,6 +114,9 @@ pub fn Driver.needs_recovery(self) -> Bool { @workspace.needs_recovery() }
 
 // Puts back any neighbors that a failed update left erased. It can be tried again if it fails.
 pub fn Driver.recover(edit self) fails Problem uses board.Board {
+  claim @witness().keeps((old self).witness()) and (fails or not @needs_recovery())
+  claim never uses Board.send except [Activity.start_program, Activity.start_erase, commands.signal]
+
   claim before Board.send(command, sent) { stays_in_page(old @chip, command, sent) }
   claim before Board.send(command, sent) {
     stays_inside(old @chip, command, sent, (old @workspace).block_at_risk())

@@ -14,6 +14,7 @@ import ./reader { Reader, overlay }
 import ./transfers {
   Span, erases_for_a_reason, erases_only, has_bit_to_set, sectors_of, stays_inside,
 }
+import ./witness
 
 // The size of a Sector and of an item of the plan.
 const notes_per_sector = 16
@@ -26,6 +27,13 @@ type Rewrite { kind: Erase, block: Int, start: Int, end: Int }
 spec fn Rewrite.span(self) -> Span { Span { start: @block, end: @block + @kind.size } }
 fn Rewrite.head_size(self) -> Int { @start - @block }
 fn Rewrite.saved_size(self) -> Int { @kind.size - (@end - @start) }
+
+// Returns what's known of a byte once the chip's copy of this block is given up for lost.
+spec fn Rewrite.as_saved(self, scratch: [u8], witness: witness.Witness) -> witness.Witness {
+  witness.after_writing(@span())
+    .after_reading(@block, scratch.slice(0, @start - @block) else [])
+    .after_reading(@end, scratch.slice(@start - @block, @kind.size - (@end - @start)) else [])
+}
 
 // All the memory that an update needs. `scratch` is the size of a sector, and the other lists have
 // an item for each sector of the largest block.
@@ -47,6 +55,11 @@ pub spec fn Workspace.block_at_risk(self) -> Span {
   if @at_risk is some(rewrite) { rewrite.span() } else { Span { start: 0, end: 0 } }
 }
 
+// Returns what's known of a byte, taking it from the scratch memory if that has the only copy.
+pub spec fn Workspace.view(self, witness: witness.Witness) -> witness.Witness {
+  if @at_risk is some(rewrite) { rewrite.as_saved(@scratch, witness) } else { witness }
+}
+
 // Says that any block that's at risk is one of the chip's, among the sectors that the job touches.
 spec fn Workspace.risks_only(self, job: Job) -> Bool {
   @at_risk is none or (@suits(job.chip) and @block_at_risk().is_inside(touched(job)))
@@ -56,6 +69,11 @@ spec fn touched(job: Job) -> Span { sectors_of(job.chip, job.address, job.data.s
 
 spec fn needs_erase(job: Job, start: Int, end: Int) -> Bool {
   has_bit_to_set(job.chip, job.address, job.data, Span { start, end })
+}
+
+// Says that the chip is known to hold the job's data, between these addresses.
+spec fn is_done(job: Job, witness: witness.Witness, start: Int, end: Int) -> Bool {
+  if start <= witness.address < end { witness.shows(job.address, job.data) } else { true }
 }
 
 // Says that a transfer stays in the sectors that the job touches, and erases nothing idly.
@@ -82,12 +100,21 @@ pub fn Workspace.run(edit self, edit activity: Activity, job: Job, on_turn: fn(e
   claim before Board.send(command, sent) { is_called_for(job, command, sent) } except [on_turn]
 
   claim @risks_only(job) and (fails or @at_risk is none)
+  claim @view(activity.witness)
+    .keeps_outside(old activity.witness, job.address, job.address + job.data.size)
+  claim if succeeds { activity.witness.shows(job.address, job.data) }
 
   var at = job.address
   while at < job.end() {
-    invariant job.address <= at and @at_risk is none
+    invariant job.address <= at <= job.address + job.data.size and @at_risk is none
+    invariant activity.witness.keeps_outside(old activity.witness, job.address, at)
+    invariant is_done(job, activity.witness, job.address, at)
+    invariant at == job.address
+      or at == job.address + job.data.size
+      or at % job.chip.sector_size == 0
 
     stop = next_boundary(at, job.chip.largest_block(), job.end())
+    proof boundary_is_a_sectors(job.chip, at)
     @update_block(edit activity, job, at, stop, on_turn)
     at = stop
   }
@@ -103,10 +130,14 @@ fn Workspace.update_block(
   on_turn: fn(edit Reader),
 ) {
   proved require 0 <= job.address <= start < end <= job.address + job.data.size and @at_risk is none
+  proved require start == job.address or start % job.chip.sector_size == 0
+  proved require end == job.address + job.data.size or end % job.chip.sector_size == 0
 
   claim before Board.send(command, sent) { is_called_for(job, command, sent) } except [on_turn]
 
   claim @risks_only(job) and (fails or @at_risk is none)
+  claim @view(activity.witness).keeps_outside(old activity.witness, start, end)
+  claim if succeeds { is_done(job, activity.witness, start, end) }
 
   size = job.chip.sector_size
   base = start - start % size
@@ -123,10 +154,16 @@ fn Workspace.update_block(
   prove base % size == 0 and touched(job).start <= base
   prove end <= base + count * size <= touched(job).end and base + (count - 1) * size < end
 
+  prove max(base, job.address) == start
+    and min(base + count * size, job.address + job.data.size) == end
+  spec surveyed = activity.witness
+
   var index = 0
   while index < count {
-    invariant index >= 0 and @at_risk is none
-    invariant are_marked_rightly(job, base, @sectors, count)
+    invariant 0 <= index <= count and @at_risk is none
+    invariant are_marked_rightly(job, base, @sectors, count, surveyed)
+    invariant activity.witness.keeps_outside(surveyed, start, min(base + index * size, end))
+    invariant is_done(job, activity.witness, start, base + index * size)
 
     address = base + index * size
     span = @plan[index]
@@ -155,11 +192,20 @@ fn Workspace.update_block(
   }
 }
 
-// Says that of the first `count` sectors from `base` on, any that's marked has a bit to set.
-spec fn are_marked_rightly(job: Job, base: Int, sectors: [Sector], count: Int) -> Bool {
+// Says that of the first `count` sectors from `base` on, any that's marked for an erase has a bit
+// to set, and any that isn't marked as changed has the job's data already.
+spec fn are_marked_rightly(
+  job: Job,
+  base: Int,
+  sectors: [Sector],
+  count: Int,
+  witness: witness.Witness,
+) -> Bool {
   every index in 0..min(count, sectors.size) {
     start = base + index * job.chip.sector_size
-    if sectors[index].needs_erase { needs_erase(job, start, start + job.chip.sector_size) }
+    end = start + job.chip.sector_size
+    (not sectors[index].needs_erase or needs_erase(job, start, end))
+      and (sectors[index].is_changed or is_done(job, witness, start, end))
   }
 }
 
@@ -170,11 +216,16 @@ fn survey_sectors(
   edit sectors: [Sector],
   on_turn: fn(edit Reader),
 ) {
-  claim if succeeds { are_marked_rightly(job, base, sectors, sectors.size) }
+  claim if succeeds {
+    are_marked_rightly(job, base, sectors, sectors.size, activity.witness)
+  }
+
+  claim activity.witness.keeps(old activity.witness)
 
   size = job.chip.sector_size
   for index in 0..sectors.size {
-    invariant are_marked_rightly(job, base, sectors, index)
+    invariant are_marked_rightly(job, base, sectors, index, activity.witness)
+    invariant activity.witness.keeps(old activity.witness)
 
     address = base + index * size
     sectors[index] = survey_sector(
@@ -213,10 +264,14 @@ fn survey_sector(
   on_turn: fn(edit Reader),
 ) -> Sector {
   claim if succeeds and result.needs_erase { needs_erase(job, start, end) }
+  claim if succeeds and not result.is_changed { is_done(job, activity.witness, start, end) }
+  claim activity.witness.keeps(old activity.witness)
 
   var sector = Sector {}, at = start
   while at < end {
     invariant start <= at and not sector.needs_erase
+    invariant sector.is_changed or is_done(job, activity.witness, start, at)
+    invariant activity.witness.keeps(old activity.witness)
 
     stop = next_boundary(at, job.chip.page_size, end)
     wanted = job.data_in(at, stop)
@@ -240,6 +295,8 @@ fn used_pages(
   end: Int,
   on_turn: fn(edit Reader),
 ) -> u32 {
+  claim activity.witness.keeps(old activity.witness)
+
   var count: u32 = 0, at = start
   while at < end {
     stop = next_boundary(at, job.chip.page_size, end)
@@ -268,6 +325,12 @@ fn Workspace.rewrite(
   } except [on_turn]
 
   claim @at_risk is none or (fails and @suits(job.chip) and @block_at_risk() == span)
+  claim @view(activity.witness).keeps_outside(
+    old activity.witness,
+    max(span.start, job.address),
+    min(span.end, job.address + job.data.size),
+  )
+  claim if succeeds { is_done(job, activity.witness, span.start, span.end) }
 
   (start, end) = (max(block, job.address), min(block + kind.size, job.end()))
   rewrite = Rewrite { kind, block, start, end }
@@ -289,6 +352,11 @@ fn Workspace.erase_keeping_neighbors(
   on_turn: fn(edit Reader),
 ) {
   proved require job.chip.can_erase(rewrite.kind, rewrite.block)
+  proved require @at_risk is none or @at_risk == rewrite
+
+  // Whatever fails, each neighbor is still on the chip or in the scratch memory.
+  claim @view(activity.witness).keeps(rewrite.as_saved(old @scratch, old activity.witness))
+    or (fails and identical(self, old self) and activity.witness == old activity.witness)
 
   claim before Board.send(command, sent) {
     stays_inside(job.chip, command, sent, rewrite.span())
@@ -320,6 +388,7 @@ pub fn Workspace.recover(edit self, edit activity: Activity, chip: Parameters) {
   }
 
   claim @at_risk is none or (fails and @at_risk == old @at_risk)
+  claim @view(activity.witness).keeps((old self).view(old activity.witness))
 
   rewrite = @at_risk else return
   activity.finish()

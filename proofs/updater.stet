@@ -29,3 +29,15 @@ proof fn block_is_aligned(chip: Parameters, base: Int, index: Int, span: Int, ki
   prove base + index * size
     == (base / largest * (largest / kind.size) + (first + index) / span) * kind.size
 }
+
+proof fn boundary_is_a_sectors(chip: Parameters, address: Int) {
+  spec size = chip.sector_size
+  spec largest = chip.largest_block()
+
+  require address >= 0
+
+  claim (address - address % largest + largest) % size == 0
+
+  smaller_power_divides(largest, size)
+  prove address - address % largest + largest == (address / largest + 1) * (largest / size) * size
+}
