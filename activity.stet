@@ -34,8 +34,13 @@ pub type Activity {
 
 pub fn Activity.new(poll_interval: Micros) -> Activity { Activity { poll_interval } }
 
+// Says that the chip has been seen to finish all the work that it was given.
+pub spec fn Activity.is_idle(self) -> Bool { @work is none }
+
 // Writes have to be enabled first, as they do for an erase.
 pub fn Activity.start_program(edit self, chip: Parameters, address: Int, data: [u8]) {
+  proved require @is_idle()
+
   claim @work is some(work) and work.timing == chip.program and work.suspend is none
 
   spec target = Span { start: address, end: address + data.size }
@@ -50,6 +55,7 @@ pub fn Activity.start_program(edit self, chip: Parameters, address: Int, data: [
 
 pub fn Activity.start_erase(edit self, chip: Parameters, kind: Erase, address: Int) {
   proved require chip.can_erase(kind, address)
+  proved require @is_idle()
 
   // If it can be suspended at all, that's by the chip's own rules.
   claim @work is some(work)
@@ -70,6 +76,8 @@ pub fn Activity.start_erase(edit self, chip: Parameters, kind: Erase, address: I
 
 // Reads from a chip that has finished its work.
 pub fn Activity.read(edit self, chip: Parameters, address: Int, edit out: [u8]) {
+  proved require @is_idle()
+
   claim if succeeds { was_read(chip, address, out) }
   claim @witness == if succeeds { (old @witness).after_reading(address, out) } else { old @witness }
 
@@ -78,7 +86,9 @@ pub fn Activity.read(edit self, chip: Parameters, address: Int, edit out: [u8]) 
 }
 
 // Takes over from a copy that was lent to a reader, which can only have moved the work along.
-pub fn Activity.catch_up_with(edit self, lent: Activity) { @work = lent.work }
+pub fn Activity.catch_up_with(edit self, lent: Activity) {
+  if @work is not none { @work = lent.work }
+}
 
 // Returns whether the chip has finished, and resumes it if it's suspended. The work is timed from
 // the first poll, so that a slow bus doesn't count against the chip.

@@ -9,7 +9,7 @@ import ./parameters
 import ./job { Job }
 import ./problem
 import ./reader { check_range }
-import ./transfers { erases_for_a_reason, sectors_of, stays_inside }
+import ./transfers { erases_for_a_reason, is_signal, sectors_of, stays_inside }
 import ./updater { Workspace }
 import ./witness { Witness }
 
@@ -49,9 +49,14 @@ pub fn probe(options: Options = Options {}) -> Driver fails Problem uses board.B
 
 // Fills `out` with the bytes from `address` on.
 pub fn Driver.read(edit self, address: Int, edit out: [u8]) fails Problem uses board.Board {
+  // It gives each byte's value, even if the driver has the only copy, and changes none.
+  claim @witness().keeps((old self).witness())
+  claim if succeeds and @witness().byte is not :unknown { @witness().shows(address, out) }
+  claim before Board.send(command, sent) { is_signal(command, sent) }
+
   check_range(@chip, address, out.size)
   @activity.finish()
-  if not out.is_empty() { commands.read_data(@chip, address, edit out) }
+  if not out.is_empty() { @activity.read(@chip, address, edit out) }
   @workspace.overlay_neighbors(address, edit out)
 }
 

@@ -46,6 +46,10 @@ fn Job.all_chunks(
   on_turn: fn(edit Reader),
   matches: fn(Int, [u8]) -> Bool fails Problem,
 ) -> Bool {
+  proved require activity.is_idle()
+
+  claim activity.is_idle()
+
   var buffer = [u8(0); chunk_size]
   for offset in 0..size by chunk_size {
     invariant activity.witness.keeps(old activity.witness)
@@ -66,6 +70,9 @@ pub fn Job.is_blank_at(
   size: Int,
   on_turn: fn(edit Reader),
 ) -> Bool {
+  proved require activity.is_idle()
+
+  claim activity.is_idle()
   claim activity.witness.keeps(old activity.witness)
 
   @all_chunks(edit activity, address, size, on_turn, (_, found) => is_blank(found))
@@ -78,6 +85,9 @@ pub fn Job.compare(
   wanted: [u8],
   on_turn: fn(edit Reader),
 ) -> Change {
+  proved require activity.is_idle()
+
+  claim activity.is_idle()
   claim activity.witness.keeps(old activity.witness)
   claim if succeeds and result is :nothing { activity.witness.shows(address, wanted) }
   claim if succeeds and result is :set_bits {
@@ -113,6 +123,9 @@ pub fn Job.verify(
   wanted: [u8],
   on_turn: fn(edit Reader),
 ) {
+  proved require activity.is_idle()
+
+  claim activity.is_idle()
   claim activity.witness.keeps(old activity.witness)
   claim if succeeds { activity.witness.shows(address, wanted) }
 
@@ -134,6 +147,9 @@ pub fn Job.save(
   edit out: [u8],
   on_turn: fn(edit Reader),
 ) {
+  proved require activity.is_idle()
+
+  claim activity.is_idle()
   claim activity.witness.keeps(old activity.witness)
   claim if succeeds { activity.witness.shows(address, out) }
 
@@ -146,6 +162,7 @@ pub fn Job.save(
 }
 
 fn Job.wait(self, edit activity: Activity, on_turn: fn(edit Reader)) {
+  claim fails or activity.is_idle()
   claim activity.witness == old activity.witness
 
   while not activity.poll() {
@@ -163,7 +180,9 @@ pub fn Job.erase(
   on_turn: fn(edit Reader),
 ) {
   proved require @chip.can_erase(kind, address)
+  proved require activity.is_idle()
 
+  claim fails or activity.is_idle()
   spec block = Span { start: address, end: address + kind.size }
   claim before Board.send(command, sent) {
     stays_inside(@chip, command, sent, block) and erases_only(@chip, command, sent, block)
@@ -185,6 +204,9 @@ pub fn Job.write(
   on_turn: fn(edit Reader),
   may_match: Bool = false,
 ) {
+  proved require activity.is_idle()
+
+  claim fails or activity.is_idle()
   claim before Board.send(command, sent) {
     stays_inside(@chip, command, sent, Span { start: address, end: address + bytes.size })
       and block_erased_by(@chip, command, sent) is none

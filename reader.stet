@@ -22,6 +22,7 @@ pub unique type Reader { job: Job, activity: Activity }
 // Gives the caller a turn to read.
 internal fn take_turn(job: Job, edit activity: Activity, on_turn: fn(edit Reader)) {
   claim activity.witness == old activity.witness
+  claim if (old activity).is_idle() { activity.is_idle() }
 
   var reader = Reader { job, activity }
   on_turn(edit reader)
@@ -66,6 +67,10 @@ internal fn check_range(chip: Parameters, address: Int, size: Size) {
 // `out` stands for the bytes at `address`, and `held` for those at `held_address`. Copies the ones
 // that they share.
 internal fn overlay(address: Int, edit out: [u8], held_address: Int, held: [u8]) {
+  claim every at in 0..out.size {
+    out[at] == (held.get(address + at - held_address) else (old out)[at])
+  }
+
   start = max(address, held_address)
   end = min(address + out.size, held_address + held.size)
   if start < end {

@@ -96,6 +96,7 @@ pub fn Workspace.new(chip: Parameters, max_memory: Size) -> Workspace {
 
 pub fn Workspace.run(edit self, edit activity: Activity, job: Job, on_turn: fn(edit Reader)) {
   proved require job.address >= 0 and @at_risk is none
+  proved require activity.is_idle()
 
   claim before Board.send(command, sent) { is_called_for(job, command, sent) } except [on_turn]
 
@@ -132,7 +133,9 @@ fn Workspace.update_block(
   proved require 0 <= job.address <= start < end <= job.address + job.data.size and @at_risk is none
   proved require start == job.address or start % job.chip.sector_size == 0
   proved require end == job.address + job.data.size or end % job.chip.sector_size == 0
+  proved require activity.is_idle()
 
+  claim fails or activity.is_idle()
   claim before Board.send(command, sent) { is_called_for(job, command, sent) } except [on_turn]
 
   claim @risks_only(job) and (fails or @at_risk is none)
@@ -216,6 +219,9 @@ fn survey_sectors(
   edit sectors: [Sector],
   on_turn: fn(edit Reader),
 ) {
+  proved require activity.is_idle()
+
+  claim activity.is_idle()
   claim if succeeds {
     are_marked_rightly(job, base, sectors, sectors.size, activity.witness)
   }
@@ -263,6 +269,9 @@ fn survey_sector(
   end: Int,
   on_turn: fn(edit Reader),
 ) -> Sector {
+  proved require activity.is_idle()
+
+  claim activity.is_idle()
   claim if succeeds and result.needs_erase { needs_erase(job, start, end) }
   claim if succeeds and not result.is_changed { is_done(job, activity.witness, start, end) }
   claim activity.witness.keeps(old activity.witness)
@@ -295,6 +304,9 @@ fn used_pages(
   end: Int,
   on_turn: fn(edit Reader),
 ) -> u32 {
+  proved require activity.is_idle()
+
+  claim activity.is_idle()
   claim activity.witness.keeps(old activity.witness)
 
   var count: u32 = 0, at = start
@@ -317,6 +329,7 @@ fn Workspace.rewrite(
   on_turn: fn(edit Reader),
 ) {
   spec span = Span { start: block, end: block + kind.size }
+  proved require activity.is_idle()
   proved require block >= 0 and job.chip.can_erase(kind, block) and @at_risk is none
   proved require block <= job.address + job.data.size and job.address <= block + kind.size
 
@@ -325,6 +338,7 @@ fn Workspace.rewrite(
   } except [on_turn]
 
   claim @at_risk is none or (fails and @suits(job.chip) and @block_at_risk() == span)
+  claim fails or activity.is_idle()
   claim @view(activity.witness).keeps_outside(
     old activity.witness,
     max(span.start, job.address),
@@ -353,6 +367,7 @@ fn Workspace.erase_keeping_neighbors(
 ) {
   proved require job.chip.can_erase(rewrite.kind, rewrite.block)
   proved require @at_risk is none or @at_risk == rewrite
+  proved require activity.is_idle()
 
   // Whatever fails, each neighbor is still on the chip or in the scratch memory.
   claim @view(activity.witness).keeps(rewrite.as_saved(old @scratch, old activity.witness))
@@ -364,6 +379,8 @@ fn Workspace.erase_keeping_neighbors(
   } except [on_turn]
 
   claim @at_risk is none or (fails and (@at_risk == rewrite or @at_risk == old @at_risk))
+
+  claim fails or activity.is_idle()
 
   // A write-protected chip fails here, before anything is at risk.
   commands.enable_writes()
