@@ -95,7 +95,9 @@ pub fn Activity.catch_up_with(edit self, lent: Activity) {
 pub fn Activity.poll(edit self) -> Bool {
   // Work is only over once the chip says so.
   claim if old @work is not none and @work is none { last commands.status returned :ready }
-  claim if succeeds { result == (@work is none) }
+  claim if succeeds {
+    result == (@work is none) and (old @work is none or commands.status called)
+  }
 
   // A chip that's found suspended is resumed, and its run is only timed from after that.
   claim if succeeds {

@@ -88,6 +88,7 @@ pub fn Driver.update_with_reads(edit self, address: Int, data: [u8], on_turn: fn
     on_turn,
   ]
 
+  // No program command crosses a page boundary.
   claim before Board.send(command, sent) { stays_in_page(old @chip, command, sent) } except [
     on_turn,
   ]

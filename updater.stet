@@ -14,7 +14,7 @@ import ./reader { Reader, overlay }
 import ./transfers {
   Span, erases_for_a_reason, erases_only, has_bit_to_set, sectors_of, stays_inside,
 }
-import ./witness
+import ./witness { Witness }
 
 // The size of a Sector and of an item of the plan.
 const notes_per_sector = 16
@@ -29,7 +29,7 @@ fn Rewrite.head_size(self) -> Int { @start - @block }
 fn Rewrite.saved_size(self) -> Int { @kind.size - (@end - @start) }
 
 // Returns what's known of a byte once the chip's copy of this block is given up for lost.
-spec fn Rewrite.as_saved(self, scratch: [u8], witness: witness.Witness) -> witness.Witness {
+spec fn Rewrite.as_saved(self, scratch: [u8], witness: Witness) -> Witness {
   witness.after_writing(@span())
     .after_reading(@block, scratch.slice(0, @start - @block) else [])
     .after_reading(@end, scratch.slice(@start - @block, @kind.size - (@end - @start)) else [])
@@ -56,30 +56,8 @@ pub spec fn Workspace.block_at_risk(self) -> Span {
 }
 
 // Returns what's known of a byte, taking it from the scratch memory if that has the only copy.
-pub spec fn Workspace.view(self, witness: witness.Witness) -> witness.Witness {
+pub spec fn Workspace.view(self, witness: Witness) -> Witness {
   if @at_risk is some(rewrite) { rewrite.as_saved(@scratch, witness) } else { witness }
-}
-
-// Says that any block that's at risk is one of the chip's, among the sectors that the job touches.
-spec fn Workspace.risks_only(self, job: Job) -> Bool {
-  @at_risk is none or (@suits(job.chip) and @block_at_risk().is_inside(touched(job)))
-}
-
-spec fn touched(job: Job) -> Span { sectors_of(job.chip, job.address, job.data.size) }
-
-spec fn needs_erase(job: Job, start: Int, end: Int) -> Bool {
-  has_bit_to_set(job.chip, job.address, job.data, Span { start, end })
-}
-
-// Says that the chip is known to hold the job's data, between these addresses.
-spec fn is_done(job: Job, witness: witness.Witness, start: Int, end: Int) -> Bool {
-  if start <= witness.address < end { witness.shows(job.address, job.data) } else { true }
-}
-
-// Says that a transfer stays in the sectors that the job touches, and erases nothing idly.
-spec fn is_called_for(job: Job, command: [u8], sent: [u8]) -> Bool {
-  stays_inside(job.chip, command, sent, touched(job))
-    and erases_for_a_reason(job.chip, command, sent, job.address, job.data)
 }
 
 pub fn Workspace.new(chip: Parameters, max_memory: Size) -> Workspace {
@@ -99,7 +77,6 @@ pub fn Workspace.run(edit self, edit activity: Activity, job: Job, on_turn: fn(e
   proved require activity.is_idle()
 
   claim before Board.send(command, sent) { is_called_for(job, command, sent) } except [on_turn]
-
   claim @risks_only(job) and (fails or @at_risk is none)
   claim @view(activity.witness)
     .keeps_outside(old activity.witness, job.address, job.address + job.data.size)
@@ -115,7 +92,7 @@ pub fn Workspace.run(edit self, edit activity: Activity, job: Job, on_turn: fn(e
       or at % job.chip.sector_size == 0
 
     stop = next_boundary(at, job.chip.largest_block(), job.end())
-    proof boundary_is_a_sectors(job.chip, at)
+    proof block_ends_with_a_sector(job.chip, at)
     @update_block(edit activity, job, at, stop, on_turn)
     at = stop
   }
@@ -137,7 +114,6 @@ fn Workspace.update_block(
 
   claim fails or activity.is_idle()
   claim before Board.send(command, sent) { is_called_for(job, command, sent) } except [on_turn]
-
   claim @risks_only(job) and (fails or @at_risk is none)
   claim @view(activity.witness).keeps_outside(old activity.witness, start, end)
   claim if succeeds { is_done(job, activity.witness, start, end) }
@@ -192,23 +168,6 @@ fn Workspace.update_block(
     }
 
     index += max(span, 1)
-  }
-}
-
-// Says that of the first `count` sectors from `base` on, any that's marked for an erase has a bit
-// to set, and any that isn't marked as changed has the job's data already.
-spec fn are_marked_rightly(
-  job: Job,
-  base: Int,
-  sectors: [Sector],
-  count: Int,
-  witness: witness.Witness,
-) -> Bool {
-  every index in 0..min(count, sectors.size) {
-    start = base + index * job.chip.sector_size
-    end = start + job.chip.sector_size
-    (not sectors[index].needs_erase or needs_erase(job, start, end))
-      and (sectors[index].is_changed or is_done(job, witness, start, end))
   }
 }
 
@@ -379,7 +338,6 @@ fn Workspace.erase_keeping_neighbors(
   } except [on_turn]
 
   claim @at_risk is none or (fails and (@at_risk == rewrite or @at_risk == old @at_risk))
-
   claim fails or activity.is_idle()
 
   // A write-protected chip fails here, before anything is at risk.

@@ -1,6 +1,46 @@
-// Why a plan, which counts in sectors, names whole blocks of the chip.
+// The terms that the updater's own steps are stated in, and why a plan, which counts in sectors,
+// names whole blocks of the chip.
 
 part of updater
+
+// Says that any block that's at risk is one of the chip's, among the sectors that the job touches.
+spec fn Workspace.risks_only(self, job: Job) -> Bool {
+  @at_risk is none or (@suits(job.chip) and @block_at_risk().is_inside(touched(job)))
+}
+
+spec fn touched(job: Job) -> Span { sectors_of(job.chip, job.address, job.data.size) }
+
+spec fn needs_erase(job: Job, start: Int, end: Int) -> Bool {
+  has_bit_to_set(job.chip, job.address, job.data, Span { start, end })
+}
+
+// Says that the chip is known to hold the job's data, between these addresses.
+spec fn is_done(job: Job, witness: Witness, start: Int, end: Int) -> Bool {
+  if start <= witness.address < end { witness.shows(job.address, job.data) } else { true }
+}
+
+// Says that a transfer stays in the sectors that the job touches, and erases nothing idly.
+spec fn is_called_for(job: Job, command: [u8], sent: [u8]) -> Bool {
+  stays_inside(job.chip, command, sent, touched(job))
+    and erases_for_a_reason(job.chip, command, sent, job.address, job.data)
+}
+
+// Says that of the first `count` sectors from `base` on, any that's marked for an erase has a bit
+// to set, and any that isn't marked as changed has the job's data already.
+spec fn are_marked_rightly(
+  job: Job,
+  base: Int,
+  sectors: [Sector],
+  count: Int,
+  witness: Witness,
+) -> Bool {
+  every index in 0..min(count, sectors.size) {
+    start = base + index * job.chip.sector_size
+    end = start + job.chip.sector_size
+    (not sectors[index].needs_erase or needs_erase(job, start, end))
+      and (sectors[index].is_changed or is_done(job, witness, start, end))
+  }
+}
 
 proof fn smaller_power_divides(large: Int, small: Int) {
   require 1 <= small <= large <= 1 << 32, large.is_power_of_two(), small.is_power_of_two()
@@ -30,7 +70,7 @@ proof fn block_is_aligned(chip: Parameters, base: Int, index: Int, span: Int, ki
     == (base / largest * (largest / kind.size) + (first + index) / span) * kind.size
 }
 
-proof fn boundary_is_a_sectors(chip: Parameters, address: Int) {
+proof fn block_ends_with_a_sector(chip: Parameters, address: Int) {
   spec size = chip.sector_size
   spec largest = chip.largest_block()
 
