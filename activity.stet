@@ -157,6 +157,10 @@ pub fn Activity.read_urgently(edit self, chip: Parameters, address: Int, edit ou
     last commands.status returned status and status is not :suspended
   }
 
+  claim if old @work is none {
+    @work is none and commands.status never called and commands.suspend never called
+  }
+
   // It's only suspended once the clock has shown that this run is longer than the minimum.
   claim before commands.suspend { last Stopwatch.try_suspend returned true }
   claim before Stopwatch.try_suspend(watch, now) {

@@ -9,7 +9,7 @@ import ./parameters
 import ./job { Job }
 import ./problem
 import ./reader { check_range }
-import ./transfers { erases_for_a_reason, is_signal, sectors_of, stays_inside }
+import ./transfers { erases_for_a_reason, is_signal, sectors_of, stays_in_page, stays_inside }
 import ./updater { Workspace }
 import ./witness { Witness }
 
@@ -133,16 +133,6 @@ pub fn Driver.recover(edit self) fails Problem uses board.Board {
 
 // Gives those neighbors up for lost, so that a worn-out block doesn't stop all other updates.
 pub fn Driver.abandon_recovery(edit self) { @workspace.abandon_recovery() }
-
-// Says that a transfer, as CHIP.md reads it, doesn't program across a page boundary.
-spec fn stays_in_page(chip: Parameters, command: [u8], data: [u8]) -> Bool {
-  match command {
-    [0x02, a, b, c] => ((a * 256 + b) * 256 + c) % chip.page_size + data.size <= chip.page_size
-    [0x02, a, b, c, d] =>
-      (((a * 256 + b) * 256 + c) * 256 + d) % chip.page_size + data.size <= chip.page_size
-    else => data.is_empty() and command.first() != 0x02
-  }
-}
 
 // The processor may have been reset while the chip was busy, or had an erase suspended.
 fn finish_earlier_work(options: Options) {

@@ -27,6 +27,11 @@ pub type Change = nothing | clear_bits | set_bits
 
 pub fn Job.end(self) -> Int { @address + @data.size }
 
+// Returns the addresses whose bytes the job has in memory.
+pub spec fn Job.held(self) -> Span {
+  Span { start: @address - @head.size, end: @address + @data.size + @tail.size }
+}
+
 // Returns the part of the data that belongs between two addresses.
 pub fn Job.data_in(self, start: Int, end: Int) -> [u8] { @data[start - @address..end - @address] }
 

@@ -31,6 +31,20 @@ internal fn take_turn(job: Job, edit activity: Activity, on_turn: fn(edit Reader
 
 // Fills `out` with the bytes from `address` on, as they will be once the update has succeeded.
 pub fn Reader.read(edit self, address: Int, edit out: [u8]) fails Problem uses board.Board {
+  // Whatever the job has in memory comes from there, and the chip isn't asked for it.
+  spec held = (old @job).held()
+  claim if succeeds {
+    every at in 0..out.size {
+      if held.has(address + at) {
+        out[at] == (@job.head + @job.data + @job.tail)[address + at - held.start]
+      }
+    }
+  }
+
+  claim before commands.read_data(_, from, asked) {
+    from + asked.size <= held.start or held.end <= from
+  }
+
   // A read never programs or erases.
   claim before Board.send(command, sent) { is_signal(command, sent) }
 

@@ -47,10 +47,20 @@ pub spec fn target_of(chip: Parameters, command: [u8], data: [u8]) -> Span? {
   Span { start, end: start + erase.size }
 }
 
-// Says that a transfer is one that the chip knows, and can't change any byte outside `allowed`.
+// Says that a transfer doesn't program across a page boundary.
+pub spec fn stays_in_page(chip: Parameters, command: [u8], data: [u8]) -> Bool {
+  match command {
+    [0x02, a, b, c] => ((a * 256 + b) * 256 + c) % chip.page_size + data.size <= chip.page_size
+    [0x02, a, b, c, d] =>
+      (((a * 256 + b) * 256 + c) * 256 + d) % chip.page_size + data.size <= chip.page_size
+    else => data.is_empty() and command.first() != 0x02
+  }
+}
+
+// Says that a transfer is one that the chip allows, and can't change any byte outside `allowed`.
 pub spec fn stays_inside(chip: Parameters, command: [u8], data: [u8], allowed: Span) -> Bool {
-  is_signal(command, data)
-    or (target_of(chip, command, data) is some(target) and target.is_inside(allowed))
+  is_inside = target_of(chip, command, data) is some(target) and target.is_inside(allowed)
+  stays_in_page(chip, command, data) and (is_signal(command, data) or is_inside)
 }
 
 // Returns the block that a transfer erases, if it's an erase.

@@ -305,6 +305,10 @@ fn Workspace.rewrite(
   )
   claim if succeeds { is_done(job, activity.witness, span.start, span.end) }
 
+  // From the erase on, a reader is lent a job that has the whole block in memory.
+  claim before Job.erase(lent) { span.is_inside(lent.held()) }
+  claim before Job.write(lent) { span.is_inside(lent.held()) }
+
   (start, end) = (max(block, job.address), min(block + kind.size, job.end()))
   rewrite = Rewrite { kind, block, start, end }
   (head_size, saved_size) = (rewrite.head_size(), rewrite.saved_size())
