@@ -57,8 +57,6 @@ fn Job.all_chunks(
 
   var buffer = [u8(0); chunk_size]
   for offset in 0..size by chunk_size {
-    invariant activity.witness.keeps(old activity.witness)
-
     length = min(chunk_size, size - offset)
     activity.read(@chip, address + offset, edit buffer[..length])
     take_turn(self, edit activity, on_turn)
@@ -222,9 +220,10 @@ pub fn Job.write(
 
   var at = address
   while at < address + bytes.size {
+    // The pages so far have been read back, and nothing else has been touched.
     invariant address <= at <= address + bytes.size
-    invariant activity.witness.keeps_outside(old activity.witness, address, at)
-    invariant activity.witness.shows(address, bytes[..at - address])
+      and activity.witness.shows(address, bytes[..at - address])
+      and activity.witness.keeps_outside(old activity.witness, address, at)
 
     stop = next_boundary(at, @chip.page_size, address + bytes.size)
     page = bytes[at - address..stop - address]

@@ -2,7 +2,9 @@
 
 import ./board { Board, Micros }
 import ./flash { Driver }
+import ./job { Job }
 import ./stopwatch { Stopwatch }
+import ./transfers { Span }
 
 // The prover assumes that an unknown provider may allocate, so this one stands in for it.
 type SilentBoard {}
@@ -27,6 +29,20 @@ pub fn use_every_call(edit driver: Driver, address: Int, data: [u8], edit out: [
 
     driver.recover()
   }
+}
+
+// The job that an update lends to a reader has in memory all that's being erased or programmed.
+// On the update itself, these rules would make the proofs about the bus far slower.
+pub fn update_for_readers(edit driver: Driver, address: Int, data: [u8]) {
+  claim before Job.erase(lent, _, kind, block) {
+    Span { start: block, end: block + kind.size }.is_inside(lent.held())
+  }
+
+  claim before Job.write(lent, _, start, bytes) {
+    bytes.size == 0 or Span { start, end: start + bytes.size }.is_inside(lent.held())
+  }
+
+  driver.update_with_reads(address, data, _ => {})
 }
 
 // The real time, of which the board's clock only shows the whole microseconds.

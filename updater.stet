@@ -86,7 +86,6 @@ pub fn Workspace.run(edit self, edit activity: Activity, job: Job, on_turn: fn(e
   while at < job.end() {
     invariant job.address <= at <= job.address + job.data.size and @at_risk is none
     invariant activity.witness.keeps_outside(old activity.witness, job.address, at)
-    invariant is_done(job, activity.witness, job.address, at)
     invariant at == job.address
       or at == job.address + job.data.size
       or at % job.chip.sector_size == 0
@@ -190,7 +189,6 @@ fn survey_sectors(
   size = job.chip.sector_size
   for index in 0..sectors.size {
     invariant are_marked_rightly(job, base, sectors, index, activity.witness)
-    invariant activity.witness.keeps(old activity.witness)
 
     address = base + index * size
     sectors[index] = survey_sector(
@@ -238,8 +236,6 @@ fn survey_sector(
   var sector = Sector {}, at = start
   while at < end {
     invariant start <= at and not sector.needs_erase
-    invariant sector.is_changed or is_done(job, activity.witness, start, at)
-    invariant activity.witness.keeps(old activity.witness)
 
     stop = next_boundary(at, job.chip.page_size, end)
     wanted = job.data_in(at, stop)
@@ -304,10 +300,6 @@ fn Workspace.rewrite(
     min(span.end, job.address + job.data.size),
   )
   claim if succeeds { is_done(job, activity.witness, span.start, span.end) }
-
-  // From the erase on, a reader is lent a job that has the whole block in memory.
-  claim before Job.erase(lent) { span.is_inside(lent.held()) }
-  claim before Job.write(lent) { span.is_inside(lent.held()) }
 
   (start, end) = (max(block, job.address), min(block + kind.size, job.end()))
   rewrite = Rewrite { kind, block, start, end }

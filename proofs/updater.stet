@@ -59,15 +59,10 @@ proof fn block_is_aligned(chip: Parameters, base: Int, index: Int, span: Int, ki
   claim (base + index * size) % kind.size == 0
 
   smaller_power_divides(kind.size, size)
-  smaller_power_divides(largest, size)
-  prove kind.size == span * size
   prove kind.size <= largest
-  smaller_power_divides(largest, kind.size)
   spec first = base % largest / size
   prove base % largest == (base / size - base / largest * (largest / size)) * size
   prove base % largest == first * size
-  prove base + index * size
-    == (base / largest * (largest / kind.size) + (first + index) / span) * kind.size
 }
 
 proof fn block_ends_with_a_sector(chip: Parameters, address: Int) {
@@ -77,7 +72,4 @@ proof fn block_ends_with_a_sector(chip: Parameters, address: Int) {
   require address >= 0
 
   claim (address - address % largest + largest) % size == 0
-
-  smaller_power_divides(largest, size)
-  prove address - address % largest + largest == (address / largest + 1) * (largest / size) * size
 }
