@@ -110,6 +110,9 @@ pub fn Activity.poll(edit self) -> Bool {
     }
   }
 
+  // No run is timed from before this poll began.
+  claim before Stopwatch.resume(_, start) { last Board.now returned now and now <= start }
+
   edit work = @work else return true
 
   // The clock is read first, or an interrupt after the status could make finished work look late.
