@@ -22,5 +22,6 @@
 - After a failed update, the bytes in its range may be anything. A recovery leaves the range's part of that block blank.
 - After a failed update, `read`, `update` and `recover` first wait for whatever the chip is still doing, and don't suspend it.
 - An urgent read waits for a program, and for an erase whose typical time is no longer than the suspend latency. After a long read, the next one may wait for as long again while the erase runs.
-- An urgent read that fails doesn't stop the update.
+- An urgent read that fails doesn't stop the update. It may leave the erase suspended until the next read, or the end of the turn.
+- Only time in which an erase was surely running counts toward a timeout. So the more often a slow chip is suspended, the later it's reported.
 - A probe first lets the chip finish any work from before a reset, for up to `startup_wait`.

@@ -51,21 +51,38 @@ Calls fail with a `flash.Problem` (problem.stet). For real hardware, provide the
 **Speed.** On the simulated board's 50 MHz bus, replacing all of a 16 MiB chip takes 91 s, of which 84 s is the chip's own work. The driver and the simulator together need about 40 ms of a desktop processor for it.
 
 ## What's proved
-- No program command that an update or a recovery puts on the bus crosses a page boundary.
-- Given a survey of the sectors in a block, the planner erases every sector that needs it, and each of its erases takes in at least one of those. No other plan that stays inside the survey and has room for its neighbors is quicker, by the chip's typical times. Making the survey and following the plan are only tested.
-- An update erases nothing until it has found a bit that has to be set.
-- An urgent read suspends an erase only when its stopwatch allows. By that stopwatch, each suspension follows more than the chip's minimum run, and the erase has run for as long as all its pauses but the latest. Giving the stopwatch the right times, and resuming the erase, are only tested.
-- No parameter table can make the parser panic. One that's accepted has a page that fits in a sector, addresses that reach the whole chip, and no erase opcode that's also a fixed command.
-- After a probe, the driver's reads, updates and recoveries allocate nothing.
+The claims are in flash.stet, unless another file is named. They read the bytes on the bus as CHIP.md does (transfers.stet), with the sizes and opcodes that the probe found. They leave out anything that your own `on_turn` sends to the board or allocates. None of them says that a call succeeds.
 
-These leave out anything that your own `on_turn` sends to the board or allocates.
+**Your bytes**
+- After a successful update, the range holds the data, and every other byte has kept its value. For a byte that was erased or programmed, that's because it was read back, so there the rule is checked on every update.
+- However an update or a recovery fails, every byte outside the range is still on the chip or in the scratch memory. So neighbors are saved before their block is erased. `driver.read` gives their values, and a recovery that succeeds has put them back.
+
+These follow any one byte through the reads and writes (witness.stet), and don't trust a program or an erase to work. They do assume that a chip which says it's ready is read correctly, and that a byte only changes by a command that's aimed at it. They don't cover a power cut or a panic.
+
+**Commands on the bus**
+- Every program and erase of an update stays inside the sectors that the range touches, and a recovery stays inside one block of those. Each erase is one that the chip's table lists, on its own boundary. A read never programs or erases.
+- No program command crosses a page boundary.
+- An update erases a block only after it has read a byte of the range, inside that block, that needs a bit set. So a block that only needs bits cleared is never erased, though such a sector can be part of a larger block that is. A recovery erases its block again without looking.
+- Given a survey of the sectors in a block, the planner erases every sector that needs it. No other plan that stays inside the survey and has room for its neighbors is quicker, by the chip's typical times (planner.stet). That the survey finds every bit to set and counts the programs rightly, and that the update does no more than the plan, are only tested.
+
+**Urgent reads** (reader.stet, activity.stet, stopwatch.stet and proved.stet)
+- A read gives the range, and the neighbors of a block that's being rewritten, from memory. It never asks the chip for bytes that are being erased or programmed, or while the chip says that it's busy. That it gets the other bytes from the right place is only tested.
+- An erase is only suspended once the clock has shown a run longer than the chip's minimum, since it was started or last resumed. By that clock, it has also run for as long as all its pauses but the latest.
+- A read that succeeds doesn't leave the chip suspended, and a poll that succeeds resumes a chip that it finds suspended.
+- The clock's rounding can't make a suspended erase's runs count for more than they really lasted, and each counts for something. That the chip was really working throughout each run is only tested.
+
+That an erase then finishes depends on the chip, and is only tested. That the update goes on depends on each turn returning.
+
+**The table and memory**
+- No parameter table can make the parser panic. One that's accepted has a page that fits in a sector, addresses that reach the whole chip, and no opcode with two meanings (parameters.stet). That each field is taken from the right place is only tested.
+- After a probe, the driver's reads, updates and recoveries allocate nothing (proved.stet).
 
 ## What's checked on every update
 Each page that's erased or programmed is read back and compared, and so are the saved neighbors before their block is erased. A program or an erase that outlasts the longest time in the table is reported.
 
 ## What's only tested
-These are tested on the simulated chip, which panics at any command that the data sheet forbids. Nothing has been run on hardware.
-- An update leaves the data in its range and changes no other byte, and its total work equals the quickest that a plain model finds, on random chips and ranges.
-- Every erase stays inside the sectors that the range touches, and takes in one that has a bit to set.
+These are tested on the simulated chip, which panics at any command that the data sheet forbids, and spoils a block as soon as its erase starts. The random chips take their typical times, their longest or anything up to those, on buses of many speeds. Nothing has been run on hardware.
+- An update of a healthy chip succeeds without a panic, and its total work equals the quickest that a plain model finds, on random chips and ranges.
 - Reads in the middle of an update give the right bytes, and an erase finishes under endless reads in about twice its time.
-- Damaged tables, bus errors, worn bytes and slow chips are reported, and a recovery after a bus error or a timeout loses no neighbor.
+- A healthy chip isn't reported as too slow, and no run of an erase is cut short, even with bus errors and interrupts.
+- Damaged tables, bus errors, worn bytes and slow chips are reported, and a recovery succeeds once the fault is gone.
