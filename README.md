@@ -74,7 +74,7 @@ These follow any one byte through the reads and writes (witness.stet), and don't
 That an erase then finishes depends on the chip, and is only tested. That the update goes on depends on each turn returning.
 
 **The table and memory**
-- No parameter table can make the parser panic. One that's accepted has a page that fits in a sector, addresses that reach the whole chip, and no opcode with two meanings (parameters.stet). That each field is taken from the right place is only tested.
+- No parameter table can make the parser panic. One that's accepted has a page that fits in a sector, and addresses that reach the whole chip. The erase opcodes that the driver keeps from it differ from each other and from the fixed commands (parameters.stet). That each field is taken from the right place is only tested.
 - After a probe, the driver's reads, updates and recoveries allocate nothing (proved.stet).
 
 ## What's checked on every update
