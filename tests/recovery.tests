@@ -73,6 +73,19 @@ test "a worn neighbor can be read until it's given up, and then the rest of the 
   expect driver.update(9000, [7]) succeeds
 }
 
+test "a neighbor that wears out in an erase doesn't take the others with it" {
+  Board.memory[..4096].fill(0x5a)
+  var driver = flash.probe()
+  expect driver.update_with_reads(1000, [0xff], _ => {
+    if not Board.erased.is_empty() { Board.worn_byte = WornByte { address: 3, value: 0 } }
+  }) fails :mismatch(3)
+
+  expect driver.recover() fails :mismatch(3)
+  driver.abandon_recovery()
+  neighbors = Board.memory[..1000] + Board.memory[1001..4096]
+  expect neighbors.count(byte => byte != 0x5a) == 1
+}
+
 test "a write-protected chip leaves nothing to recover" {
   var driver = flash.probe()
   driver.update(10, [1, 2, 3])
