@@ -43,6 +43,35 @@ test "no neighbor is lost, wherever an update and its retries fail" (seed: u64) 
   }
 }
 
+test "wherever and whenever a byte wears out, every other neighbor is on the chip" (seed: u64) {
+  var rng = random.new(seed)
+  with Board = any_chip(edit rng) {
+    var driver = flash.probe()
+    update = any_update(edit rng, Board.memory)
+    var expected = update.applied_to(Board.memory)
+
+    // It's within a sector of an end of the range.
+    sector = driver.chip.sector_size
+    end = if rng.chance(0.5) { update.address } else { update.address + update.data.size }
+    address = (end + rng.between(-sector, sector)).clamp(0, expected.size - 1)
+    worn = WornByte { address, value: u8(rng.below(256)) }
+    erases_first = rng.below(3)
+    driver.update_with_reads(update.address, update.data, _ => {
+      if Board.erased.size >= erases_first { Board.worn_byte = worn }
+    }) catch e {
+      expect e == :mismatch(address)
+    }
+
+    for _ in 0..rng.below(3) {
+      driver.recover() catch e { expect e == :mismatch(address) }
+    }
+
+    found = update.applied_to(Board.memory)
+    expected[address] = found[address]
+    expect found == expected
+  }
+}
+
 test "after an erase times out, updates wait for the neighbors to be put back" {
   var driver = flash.probe()
   driver.update(10, [1, 2, 3])
