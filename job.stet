@@ -197,8 +197,40 @@ pub fn Job.erase(
   @wait(edit activity, on_turn)
 }
 
-// Programs bytes that need no bit set, a page at a time, and verifies them. A page that's to be
-// blank is only verified. Unless `may_match`, no other page is expected to be right already.
+// Programs bytes that need no bit set, a page at a time. It skips a page that's to be blank.
+pub fn Job.program(
+  self,
+  edit activity: Activity,
+  address: Int,
+  bytes: [u8],
+  on_turn: fn(edit Reader),
+) {
+  proved require activity.is_idle()
+
+  claim fails or activity.is_idle()
+  claim before Board.send(command, sent) {
+    stays_inside(@chip, command, sent, Span { start: address, end: address + bytes.size })
+      and block_erased_by(@chip, command, sent) is none
+  } except [on_turn]
+
+  claim activity.witness.keeps_outside(old activity.witness, address, address + bytes.size)
+
+  var at = address
+  while at < address + bytes.size {
+    stop = next_boundary(at, @chip.page_size, address + bytes.size)
+    page = bytes[at - address..stop - address]
+    if not is_blank(page) {
+      commands.enable_writes()
+      activity.start_program(@chip, at, page)
+      @wait(edit activity, on_turn)
+    }
+
+    at = stop
+  }
+}
+
+// Programs and verifies each page in turn, and stops at the first that's wrong. Unless `may_match`,
+// only a page that's to be blank could be right already.
 pub fn Job.write(
   self,
   edit activity: Activity,
@@ -229,12 +261,7 @@ pub fn Job.write(
     page = bytes[at - address..stop - address]
     is_right = may_match and @compare(edit activity, at, page, on_turn) is :nothing
     if not is_right {
-      if not is_blank(page) {
-        commands.enable_writes()
-        activity.start_program(@chip, at, page)
-        @wait(edit activity, on_turn)
-      }
-
+      @program(edit activity, at, page, on_turn)
       @verify(edit activity, at, page, on_turn)
     }
 

@@ -343,8 +343,12 @@ fn Workspace.erase_keeping_neighbors(
 
   held = Job { ..job, head: @scratch[..head_size], tail: @scratch[head_size..saved_size] }
   held.erase(edit activity, rewrite.kind, rewrite.block, on_turn)
-  held.write(edit activity, rewrite.block, held.head, on_turn)
-  held.write(edit activity, rewrite.end, held.tail, on_turn)
+
+  // They all go back before any is verified, so that one worn byte doesn't keep the rest erased.
+  held.program(edit activity, rewrite.block, held.head, on_turn)
+  held.program(edit activity, rewrite.end, held.tail, on_turn)
+  held.verify(edit activity, rewrite.block, held.head, on_turn)
+  held.verify(edit activity, rewrite.end, held.tail, on_turn)
   @at_risk = none
 }
 
