@@ -86,6 +86,17 @@ test "after an erase times out, updates wait for the neighbors to be put back" {
   expect Board.memory[10..13] == [1, 0xff, 3] and not driver.needs_recovery()
 }
 
+test "a recovery straight after a timeout waits for the erase" {
+  var driver = flash.probe()
+  driver.update(10, [1, 2, 3])
+  Board.slowdown = 11
+  expect driver.update(11, [7]) fails :timed_out
+
+  Board.slowdown = 1
+  expect driver.recover() succeeds
+  expect Board.memory[10] == 1 and Board.memory[12] == 3
+}
+
 test "a worn neighbor can be read until it's given up, and then the rest of the chip works" {
   var driver = flash.probe()
   driver.update(10, [1, 2, 3])
