@@ -72,6 +72,26 @@ test "wherever and whenever a byte wears out, every other neighbor is on the chi
   }
 }
 
+test "after any timeout, the next call waits for work that's up to twice its limit" (seed: u64) {
+  var rng = random.new(seed)
+  with Board = any_chip(edit rng) {
+    var driver = flash.probe()
+    update = any_update(edit rng, Board.memory)
+    expected = update.applied_to(Board.memory)
+    margin = Int(Board.model.margin)
+    (Board.dice, Board.slowdown) = (none, rng.between(margin + 1, 2 * margin))
+    driver.update(update.address, update.data) catch e { expect e == :timed_out }
+
+    Board.slowdown = 1
+    if rng.chance(0.5) {
+      expect update.applied_to(read_at(edit driver, 0, expected.size)) == expected
+    }
+
+    expect recover_and_update(edit driver, update) succeeds
+    expect Board.memory == expected
+  }
+}
+
 test "after an erase times out, updates wait for the neighbors to be put back" {
   var driver = flash.probe()
   driver.update(10, [1, 2, 3])
