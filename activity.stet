@@ -145,7 +145,10 @@ pub fn Activity.pause(self) {
   }
 }
 
+// Waits for any work that an earlier call left behind. That's given its longest time afresh, or
+// work that has timed out once would never be waited for again.
 pub fn Activity.finish(edit self) {
+  if edit @work is some(work) { work.watch = Stopwatch.new(Board.now(), work.watch.min_run) }
   while not @poll() { @pause() }
 }
 

@@ -46,6 +46,15 @@ test "a chip that takes longer times out, and can still be waited for" {
   expect activity.finish() succeeds
 }
 
+test "each wait for a chip that never finishes lasts for its longest time" {
+  Board.slowdown = 1000
+  var activity = erasing()
+  for waits in 1..=3 {
+    expect activity.finish() fails :timed_out
+    expect waits * 450_000 < Board.now() < waits * 450_100
+  }
+}
+
 test "a write-protected chip is noticed before it's written to" {
   Board.is_write_protected = true
   expect erasing() fails :write_protected
