@@ -36,6 +36,13 @@ test "a probe finds no chip on a stuck bus" {
   with Board = StuckBus { byte: 0 } { expect flash.probe() fails :bad_table(:no_signature) }
 }
 
+test "a wipe doesn't succeed on a bus that has stuck since the probe" {
+  var driver = flash.probe()
+  driver.update(0, "secret")
+  byte: u8 = each(0, 0xff)
+  with Board = StuckBus { byte } { expect driver.update(0, [byte; 6]) fails :no_answer }
+}
+
 test "a byte that won't program is reported" {
   var driver = flash.probe()
   Board.worn_byte = WornByte { address: 302, value: 0xff }
