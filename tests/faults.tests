@@ -1,7 +1,7 @@
 import flash
 import random
 import flash/board { Board }
-import flash/simulator { Chip, Glitch, Model, WornByte }
+import flash/simulator { Chip, EraseCommand, Glitch, Model, WornByte }
 import ./worlds { any_address, any_chip, any_update }
 
 with Board = Chip.new(Model { capacity: 1 << 16 })
@@ -30,6 +30,23 @@ StuckBus is Board {
   fn receive(self, _command: [u8], edit data: [u8]) { data.fill(@byte) }
 }
 
+// Passes on this many transfers. After those, the chip hears nothing, and the bus is stuck.
+type BreakingBus { transfers_left: Int, byte: u8 }
+
+BreakingBus is Board {
+  forward now, pause
+
+  fn send(edit self, command: [u8], data: [u8]) {
+    @transfers_left -= 1
+    if @transfers_left >= 0 { Board.send(command, data) }
+  }
+
+  fn receive(edit self, command: [u8], edit data: [u8]) {
+    @transfers_left -= 1
+    if @transfers_left >= 0 { Board.receive(command, edit data) } else { data.fill(@byte) }
+  }
+}
+
 test "a probe finds no chip on a stuck bus" {
   with Board = StuckBus { byte: 0xff } { expect flash.probe() fails :no_answer }
   with Board = StuckBus { byte: 0x04 } { expect flash.probe() fails :no_answer }
@@ -41,6 +58,46 @@ test "a wipe doesn't succeed on a bus that has stuck since the probe" {
   driver.update(0, "secret")
   byte: u8 = each(0, 0xff)
   with Board = StuckBus { byte } { expect driver.update(0, [byte; 6]) fails :no_answer }
+}
+
+test "whenever the bus sticks, a call only succeeds if its bytes are on the chip" (seed: u64) {
+  var rng = random.new(seed)
+  with Board = any_chip(edit rng) {
+    var driver = flash.probe(), update = any_update(edit rng, Board.memory)
+
+    // The bytes that a stuck bus could be taken for are the ones that it reads as.
+    byte: u8 = if rng.chance(0.5) { 0 } else { 0xff }
+    if rng.chance(0.5) { update.data.fill(byte) } else { Board.memory.fill(byte) }
+    expected = update.applied_to(Board.memory)
+
+    var bus = BreakingBus { transfers_left: rng.below(1 << rng.below(9)), byte }
+    is_done = with Board = edit bus {
+      {
+        driver.update(update.address, update.data)
+        true
+      } catch _ {
+        driver.recover() catch _ {}
+        false
+      }
+    }
+
+    expect not is_done or Board.memory == expected
+    expect driver.needs_recovery() or update.applied_to(Board.memory) == expected
+  }
+}
+
+test "neighbors that are all zeros aren't taken to be back, on a bus that's stuck at zero" {
+  erases: List<EraseCommand> = [EraseCommand { opcode: 0x20, size: 8, micros: 0 }]
+  with Board = Chip.new(Model { capacity: 8, page_size: 4, program_micros: 0, erases }) {
+    Board.memory.fill(0)
+    var driver = flash.probe()
+    with Board = BreakingBus { transfers_left: each(0..30), byte: 0 } {
+      driver.update(0, [1]) catch _ {}
+      driver.recover() catch _ {}
+    }
+
+    expect driver.needs_recovery() or Board.memory[1..].all(byte => byte == 0)
+  }
 }
 
 test "a byte that won't program is reported" {
