@@ -20,6 +20,7 @@
 - One erase can take in both ends of the range only if the neighbors at both ends together fit in a sector.
 - A page that an end of the range falls inside is programmed in parts after an erase, one for the data and one for the neighbors on each side.
 - After a failed update, the bytes in its range may be anything. A recovery leaves the range's part of that block blank.
+- An update or a recovery fails with `no_answer` if the bus is stuck when it ends, even if every byte seemed right.
 - If a neighbor reads back wrong, all the others have still been programmed. So giving up on that block loses only its worn bytes.
 - After a failed update, `read`, `update` and `recover` first wait for whatever the chip is still doing, and don't suspend it. Each call waits for up to that work's longest time, even if it has timed out before.
 - An urgent read waits for a program, and for an erase whose typical time is no longer than the suspend latency. After a long read, the next one may wait for as long again while the erase runs.

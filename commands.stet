@@ -40,6 +40,14 @@ fn status_bits() -> u8 {
 
 pub fn read_table(edit out: [u8]) { receive([opcodes.read_table, 0, 0, 0], edit out) }
 
+// A stuck bus reads as all ones or all zeros, which could pass for the bytes that are wanted. So
+// after the reads that a success rests on, the idle chip is asked for bytes that are neither.
+pub fn check_chip_answers() {
+  var found = [u8(0); parameters.signature.size]
+  read_table(edit found)
+  if found[..] != parameters.signature.bytes { fail Problem.no_answer }
+}
+
 pub fn read_data(chip: Parameters, address: Int, edit out: [u8]) {
   claim if succeeds { was_read(chip, address, out) }
 

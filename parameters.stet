@@ -5,6 +5,7 @@ must not panic
 import crc
 import ./opcodes
 
+pub const signature = "NORP"
 pub const header_size = 18
 const entry_size = 10
 const checksum_size = 4
@@ -72,7 +73,7 @@ pub table Flaw      | description: Str {
 pub fn table_size(header: [u8]) -> Size fails Flaw {
   claim if succeeds { header_size + checksum_size <= result < 4096 }
 
-  if not header.starts_with("NORP") { fail :no_signature }
+  if not header.starts_with(signature) { fail :no_signature }
   if header.size < header_size { fail :wrong_size }
   if header[4] != 1 { fail :unknown_version }
   header_size + entry_size * Int(header[5]) + checksum_size

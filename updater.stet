@@ -95,6 +95,8 @@ pub fn Workspace.run(edit self, edit activity: Activity, job: Job, on_turn: fn(e
     @update_block(edit activity, job, at, stop, on_turn)
     at = stop
   }
+
+  commands.check_chip_answers()
 }
 
 // Updates the part of the range that's inside one of the largest blocks.
@@ -349,6 +351,7 @@ fn Workspace.erase_keeping_neighbors(
   held.program(edit activity, rewrite.end, held.tail, on_turn)
   held.verify(edit activity, rewrite.block, held.head, on_turn)
   held.verify(edit activity, rewrite.end, held.tail, on_turn)
+  commands.check_chip_answers()
   @at_risk = none
 }
 
