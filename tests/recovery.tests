@@ -117,6 +117,18 @@ test "a recovery straight after a timeout waits for the erase" {
   expect Board.memory[10] == 1 and Board.memory[12] == 3
 }
 
+test "neighbors can be recovered on a chip that stays a little slow" {
+  var driver = flash.probe()
+  driver.update(10, [1, 2, 3])
+  Board.slowdown = 11
+  expect driver.update(11, [7]) fails :timed_out
+
+  // Each of the two programs times out too.
+  for _ in 0..2 { expect driver.recover() fails :timed_out }
+  expect driver.recover() succeeds
+  expect Board.memory[10..13] == [1, 0xff, 3] and Board.erased.size == 1
+}
+
 test "a worn neighbor can be read until it's given up, and then the rest of the chip works" {
   var driver = flash.probe()
   driver.update(10, [1, 2, 3])
