@@ -128,6 +128,11 @@ pub fn Driver.recover(edit self) fails Problem uses board.Board {
     stays_inside(old @chip, command, sent, (old @workspace).block_at_risk())
   }
 
+  // The block is only erased again once a neighbor was read and lacked a bit.
+  claim before Board.send(command, sent) {
+    (old @workspace).erases_for_a_neighbor(old @chip, command, sent)
+  }
+
   @workspace.recover(edit @activity, @chip)
 }
 

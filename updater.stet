@@ -12,7 +12,7 @@ import ./planner { Sector, Survey }
 import ./problem { Problem }
 import ./reader { Reader, overlay }
 import ./transfers {
-  Span, erases_for_a_reason, erases_only, has_bit_to_set, sectors_of, stays_inside,
+  Span, block_erased_by, erases_for_a_reason, erases_only, has_bit_to_set, sectors_of, stays_inside,
 }
 import ./witness { Witness }
 
@@ -28,11 +28,17 @@ spec fn Rewrite.span(self) -> Span { Span { start: @block, end: @block + @kind.s
 fn Rewrite.head_size(self) -> Int { @start - @block }
 fn Rewrite.saved_size(self) -> Int { @kind.size - (@end - @start) }
 
+spec fn Rewrite.head_in(self, scratch: [u8]) -> [u8] { scratch.slice(0, @start - @block) else [] }
+
+spec fn Rewrite.tail_in(self, scratch: [u8]) -> [u8] {
+  scratch.slice(@start - @block, @kind.size - (@end - @start)) else []
+}
+
 // Returns what's known of a byte once the chip's copy of this block is given up for lost.
 spec fn Rewrite.as_saved(self, scratch: [u8], witness: Witness) -> Witness {
   witness.after_writing(@span())
-    .after_reading(@block, scratch.slice(0, @start - @block) else [])
-    .after_reading(@end, scratch.slice(@start - @block, @kind.size - (@end - @start)) else [])
+    .after_reading(@block, @head_in(scratch))
+    .after_reading(@end, @tail_in(scratch))
 }
 
 // All the memory that an update needs. `scratch` is the size of a sector, and the other lists have
@@ -53,6 +59,21 @@ pub spec fn Workspace.suits(self, chip: Parameters) -> Bool {
 // Returns the block that a recovery would rewrite, or no bytes if there's none.
 pub spec fn Workspace.block_at_risk(self) -> Span {
   if @at_risk is some(rewrite) { rewrite.span() } else { Span { start: 0, end: 0 } }
+}
+
+// Says that if a transfer erases a block, a saved neighbor in it has been found to need that.
+pub spec fn Workspace.erases_for_a_neighbor(
+  self,
+  chip: Parameters,
+  command: [u8],
+  sent: [u8],
+) -> Bool {
+  if @at_risk is some(rewrite) {
+    erases_for_a_reason(chip, command, sent, rewrite.block, rewrite.head_in(@scratch))
+      or erases_for_a_reason(chip, command, sent, rewrite.end, rewrite.tail_in(@scratch))
+  } else {
+    block_erased_by(chip, command, sent) is none
+  }
 }
 
 // Returns what's known of a byte, taking it from the scratch memory if that has the only copy.
@@ -363,6 +384,7 @@ pub fn Workspace.recover(edit self, edit activity: Activity, chip: Parameters) {
 
   claim before Board.send(command, sent) {
     stays_inside(chip, command, sent, (old self).block_at_risk())
+      and (old self).erases_for_a_neighbor(chip, command, sent)
   }
 
   claim @at_risk is none or (fails and @at_risk == old @at_risk)

@@ -92,6 +92,26 @@ test "after any timeout, the next call waits for work that's up to twice its lim
   }
 }
 
+test "on any chip that stays slow, each recovery gets a page further" (seed: u64) {
+  var rng = random.new(seed)
+  with Board = any_chip(edit rng) {
+    var driver = flash.probe()
+    update = any_update(edit rng, Board.memory)
+    expected = update.applied_to(Board.memory)
+    (Board.dice, Board.slowdown) = (none, 2 * Int(Board.model.margin))
+    driver.update(update.address, update.data) catch e { expect e == :timed_out }
+
+    // The neighbors fit in a sector, and each end of the range may split a page.
+    erases = Board.erased.size
+    for _ in 0..driver.chip.sector_size / driver.chip.page_size + 2 {
+      driver.recover() catch e { expect e == :timed_out }
+    }
+
+    expect not driver.needs_recovery() and Board.erased.size == erases
+    expect update.applied_to(Board.memory) == expected
+  }
+}
+
 test "after an erase times out, updates wait for the neighbors to be put back" {
   var driver = flash.probe()
   driver.update(10, [1, 2, 3])
