@@ -19,7 +19,7 @@
 - "Quickest" counts the table's typical times for erases and programs, and not time on the bus. On a tie, the smaller erases win.
 - One erase can take in both ends of the range only if the neighbors at both ends together fit in a sector.
 - A page that an end of the range falls inside is programmed in parts after an erase, one for the data and one for the neighbors on each side.
-- After a failed update, the bytes in its range may be anything. A recovery leaves the range's part of that block blank.
+- After a failed update, the bytes in its range may be anything. A recovery only erases their block again if a neighbor needs a bit set, and keeps what earlier tries got done.
 - An update or a recovery fails with `no_answer` if the bus is stuck when it ends, even if every byte seemed right.
 - If a neighbor reads back wrong, all the others have still been programmed. So giving up on that block loses only its worn bytes.
 - After a failed update, `read`, `update` and `recover` first wait for whatever the chip is still doing, and don't suspend it. Each call waits for up to that work's longest time, even if it has timed out before.

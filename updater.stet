@@ -343,8 +343,7 @@ fn Workspace.erase_keeping_neighbors(
   rewrite: Rewrite,
   on_turn: fn(edit Reader),
 ) {
-  proved require job.chip.can_erase(rewrite.kind, rewrite.block)
-  proved require @at_risk is none or @at_risk == rewrite
+  proved require job.chip.can_erase(rewrite.kind, rewrite.block) and @at_risk is none
   proved require activity.is_idle()
 
   // Whatever fails, each neighbor is still on the chip or in the scratch memory.
@@ -356,7 +355,7 @@ fn Workspace.erase_keeping_neighbors(
       and erases_only(job.chip, command, sent, rewrite.span())
   } except [on_turn]
 
-  claim @at_risk is none or (fails and (@at_risk == rewrite or @at_risk == old @at_risk))
+  claim @at_risk is none or (fails and @at_risk == rewrite)
   claim fails or activity.is_idle()
 
   // A write-protected chip fails here, before anything is at risk.
@@ -366,19 +365,43 @@ fn Workspace.erase_keeping_neighbors(
 
   held = Job { ..job, head: @scratch[..head_size], tail: @scratch[head_size..saved_size] }
   held.erase(edit activity, rewrite.kind, rewrite.block, on_turn)
-
-  // They all go back before any is verified, so that one worn byte doesn't keep the rest erased.
-  held.program(edit activity, rewrite.block, held.head, on_turn)
-  held.program(edit activity, rewrite.end, held.tail, on_turn)
-  held.verify(edit activity, rewrite.block, held.head, on_turn)
-  held.verify(edit activity, rewrite.end, held.tail, on_turn)
-  commands.check_chip_answers()
+  rewrite.put_back(edit activity, held, on_turn)
   @at_risk = none
+}
+
+// Programs and verifies the neighbors that a job holds. They all go back before any is verified, so
+// that one worn byte doesn't keep the rest erased.
+fn Rewrite.put_back(
+  self,
+  edit activity: Activity,
+  held: Job,
+  on_turn: fn(edit Reader),
+  may_match: Bool = false,
+) {
+  proved require held.head.size == @head_size() and held.head.size + held.tail.size == @saved_size()
+  proved require activity.is_idle()
+
+  claim fails or activity.is_idle()
+  claim before Board.send(command, sent) {
+    stays_inside(held.chip, command, sent, @span())
+      and block_erased_by(held.chip, command, sent) is none
+  } except [on_turn]
+
+  claim activity.witness.keeps_outside(old activity.witness, @block, @block + @kind.size)
+  claim if succeeds {
+    activity.witness.shows(@block, held.head) and activity.witness.shows(@end, held.tail)
+  }
+
+  held.program(edit activity, @block, held.head, on_turn, may_match)
+  held.program(edit activity, @end, held.tail, on_turn, may_match)
+  held.verify(edit activity, @block, held.head, on_turn)
+  held.verify(edit activity, @end, held.tail, on_turn)
+  commands.check_chip_answers()
 }
 
 pub fn Workspace.needs_recovery(self) -> Bool { @at_risk is not none }
 
-// The block is erased again, since there's no telling how far the failed update got with it.
+// This keeps whatever earlier tries got done, so that enough of them get past a slow chip.
 pub fn Workspace.recover(edit self, edit activity: Activity, chip: Parameters) {
   proved require @suits(chip)
 
@@ -392,8 +415,18 @@ pub fn Workspace.recover(edit self, edit activity: Activity, chip: Parameters) {
 
   rewrite = @at_risk else return
   activity.finish()
-  job = Job { chip, address: rewrite.start, data: [] }
-  @erase_keeping_neighbors(edit activity, job, rewrite, _ => {})
+  head = @scratch[..rewrite.head_size()]
+  tail = @scratch[rewrite.head_size()..rewrite.saved_size()]
+  held = Job { chip, address: rewrite.start, data: [], head, tail }
+  lacks_a_bit = held.compare(edit activity, rewrite.block, head, _ => {}) is :set_bits
+    or held.compare(edit activity, rewrite.end, tail, _ => {}) is :set_bits
+  if lacks_a_bit {
+    commands.enable_writes()
+    held.erase(edit activity, rewrite.kind, rewrite.block, _ => {})
+  }
+
+  rewrite.put_back(edit activity, held, _ => {}, may_match: true)
+  @at_risk = none
 }
 
 pub fn Workspace.abandon_recovery(edit self) { @at_risk = none }
