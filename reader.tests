@@ -1,6 +1,7 @@
 import ./board { Board }
 import ./fixtures { noise, used_chip }
 import ./flash
+import ./simulator { Glitch }
 
 with Board = used_chip()
 
@@ -43,6 +44,24 @@ test "an erase finishes even if one turn never stops reading" {
   })
 
   expect Board.suspensions > 100
+}
+
+test "an erase finishes under endless reads from memory, even after a read that failed" {
+  var driver = flash.probe(), out = [u8(0)]
+  driver.update_with_reads(0, List.filled(4096, u8(0xff)), (edit reader) => {
+    if Board.erased.is_empty() { return }
+    if Board.suspensions == 0 {
+      // The status is read, and then the suspension fails on the bus and still arrives.
+      Board.pause(1000)
+      Board.glitch = Glitch { transfer: Board.transfers + 2, arrives: true }
+      expect reader.read(4096, edit out) fails :bus_error
+    }
+
+    while Board.memory[0] != 0xff {
+      expect reader.bytes_at(0, 1) == [0xff] and Board.now() < 46_000
+      Board.pause(100)
+    }
+  })
 }
 
 test "an update waits for a turn, so an erase doesn't start while one goes on reading" {
