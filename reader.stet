@@ -48,10 +48,11 @@ pub fn Reader.read(edit self, address: Int, edit out: [u8]) fails Problem uses b
   // A read never programs or erases.
   claim before Board.send(command, sent) { is_signal(command, sent) }
 
-  // The chip is only suspended with the stopwatch's leave, and isn't left that way.
+  // The chip is only suspended with the stopwatch's leave. It isn't left that way, even if an
+  // earlier read suspended it.
   claim before commands.suspend { last Stopwatch.try_suspend returned true }
   claim if succeeds {
-    not commands.suspend called
+    ((old @activity).is_idle() and not commands.suspend called)
       or (last commands.status returned status and status is not :suspended)
   }
 
