@@ -24,6 +24,6 @@
 - If a neighbor reads back wrong, all the others have still been programmed. So giving up on that block loses only its worn bytes.
 - After a failed update, `read`, `update` and `recover` first wait for whatever the chip is still doing, and don't suspend it. Each call waits for up to that work's longest time, even if it has timed out before.
 - An urgent read waits for a program, and for an erase whose typical time is no longer than the suspend latency. After a long read, the next one may wait for as long again while the erase runs.
-- An urgent read that fails doesn't stop the update. It may leave the erase suspended until the next read, or the end of the turn.
+- An urgent read that fails doesn't stop the update. It may leave the erase suspended until the next read, or the end of the turn. So even a read from memory polls a chip that's at work, and can fail as a poll can.
 - Only time in which an erase was surely running counts toward a timeout. So the more often a slow chip is suspended, the later it's reported.
 - A probe first lets the chip finish any work from before a reset, for up to `startup_wait`.

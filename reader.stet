@@ -70,6 +70,9 @@ pub fn Reader.read(edit self, address: Int, edit out: [u8]) fails Problem uses b
     @activity.read_urgently(@job.chip, address + after, edit out[after..])
   }
 
+  // A read that failed may have left an erase suspended, and the caller may never stop reading.
+  if before <= 0 and after >= out.size { _ = @activity.poll() }
+
   overlay(address, edit out, held_start, @job.head)
   overlay(address, edit out, @job.address, @job.data)
   overlay(address, edit out, @job.end(), @job.tail)
