@@ -1,6 +1,6 @@
 import ./fixtures { noise, used_chip }
 import ./flash { Options }
-import ./simulator { Block }
+import ./simulator { Block, Model }
 import ./board { Board }
 
 with Board = used_chip()
@@ -37,6 +37,18 @@ test "writing what's there already, or nothing, does no work" {
 test "pages that are to be blank aren't programmed" {
   update(0, List.filled(1 << 17, u8(0xff)))
   expect erased_sizes() == [65_536, 65_536] and Board.programs == 0
+}
+
+// The random chips' pages are far smaller than the buffer that the chip is read through.
+test "a change is found in any part of a large page" {
+  (at, sets_a_bit) = (each(0, 255, 256, 1023), each(false, true))
+  with Board = used_chip(Model { capacity: 1 << 16, page_size: 1024 }) {
+    Board.memory[1024 + at] = 0x0f
+    var data = copy Board.memory[1000..3000]
+    data[24 + at] = if sets_a_bit { 0x1f } else { 0x07 }
+    update(1000, data)
+    expect if sets_a_bit { erased_sizes() == [4096] } else { Board.work_micros == 700 }
+  }
 }
 
 test "a long update mixes the sizes" {
