@@ -44,7 +44,9 @@ Calls fail with a `flash.Problem` (problem.stet). For real hardware, provide the
 
 **Turns.** An update goes no further until `on_turn` returns. An erase that has begun finishes however long a turn reads for, but the next step doesn't start. So a turn that reads until its queue is empty can keep an erase from ever starting, if requests arrive as fast as they're served. Make a limited number of reads in each turn, and leave the rest for the next.
 
-**Memory.** A probe allocates one sector of scratch memory, and 16 bytes of plan for each sector of the largest block, or 4,352 bytes in all for a usual chip. Updates also use a 256-byte buffer on the stack.
+**Recovery.** While `needs_recovery()` is true, dropping the driver loses neighbors. A recovery can fail too, so a program that goes on should keep the driver and try again. On a chip that has grown slow, each try gets a page further. After a `mismatch`, all but the worn bytes are back, and `abandon_recovery` loses nothing more. There are no turns in a recovery, or while a call waits for work that a failed update left running.
+
+**Memory.** A probe allocates one sector of scratch memory, and 16 bytes of plan for each sector of the largest block, or 4,352 bytes for a usual chip. `max_memory` limits those, and leaves out the table, which is under 3 KB on the chip. Updates also use a 256-byte buffer on the stack.
 
 **Power cuts.** An update isn't atomic. A power cut can lose any of the sectors that the range touches, with the neighbors in them, but no other sector.
 
@@ -62,13 +64,13 @@ These follow any one byte through the reads and writes (witness.stet), and don't
 **Commands on the bus**
 - Every program and erase of an update stays inside the sectors that the range touches, and a recovery stays inside one block of those. Each erase is one that the chip's table lists, on its own boundary. A read never programs or erases.
 - No program command crosses a page boundary.
-- An update erases a block only after it has read a byte of the range, inside that block, that needs a bit set. So a block that only needs bits cleared is never erased, though such a sector can be part of a larger block that is. A recovery erases its block again without looking.
+- An update erases a block only after it has read a byte of the range, inside that block, that needs a bit set. So a block that only needs bits cleared is never erased, though such a sector can be part of a larger block that is. A recovery only erases after it has read a neighbor that needs a bit set.
 - Given a survey of the sectors in a block, the planner erases every sector that needs it. No other plan that stays inside the survey and has room for its neighbors is quicker, by the chip's typical times (planner.stet). That the survey finds every bit to set and counts the programs rightly, and that the update does no more than the plan, are only tested.
 
 **Urgent reads** (reader.stet, activity.stet, stopwatch.stet and proved.stet)
 - A read gives the range, and the neighbors of a block that's being rewritten, from memory. It never asks the chip for bytes that are being erased or programmed, or while the chip says that it's busy. That it gets the other bytes from the right place is only tested.
 - An erase is only suspended once the clock has shown a run longer than the chip's minimum, since it was started or last resumed. By that clock, it has also run for as long as all its pauses but the latest.
-- A read that succeeds doesn't leave the chip suspended, and a poll that succeeds resumes a chip that it finds suspended.
+- A read that succeeds while the chip is at work has asked for its status, and last heard that it wasn't suspended. A poll that succeeds resumes a chip that it finds suspended.
 - The clock's rounding can't make a suspended erase's runs count for more than they really lasted, and each counts for something. That the chip was really working throughout each run is only tested.
 
 That an erase then finishes depends on the chip, and is only tested. That the update goes on depends on each turn returning.
@@ -78,11 +80,12 @@ That an erase then finishes depends on the chip, and is only tested. That the up
 - After a probe, the driver's reads, updates and recoveries allocate nothing (proved.stet).
 
 ## What's checked on every update
-Each page that's erased or programmed is read back and compared, and so are the saved neighbors before their block is erased. A program or an erase that outlasts the longest time in the table is reported.
+Each page that's erased or programmed is read back and compared, and so are the saved neighbors before their block is erased. The chip has to answer after those reads, so a bus that has stuck can't pass for success. A program or an erase is reported if a poll finds it still running after the longest time in the table. `driver.read` and `reader.read` don't check the bytes that they get.
 
 ## What's only tested
 These are tested on the simulated chip, which panics at any command that the data sheet forbids, and spoils a block as soon as its erase starts. The random chips take their typical times, their longest or anything up to those, on buses of many speeds. Nothing has been run on hardware.
 - An update of a healthy chip succeeds without a panic, and its total work equals the quickest that a plain model finds, on random chips and ranges.
 - Reads in the middle of an update give the right bytes, and an erase finishes under endless reads in about twice its time.
 - A healthy chip isn't reported as too slow, and no run of an erase is cut short, even with bus errors and interrupts.
-- Damaged tables, bus errors, worn bytes and slow chips are reported, and a recovery succeeds once the fault is gone.
+- Damaged tables, bus errors, worn bytes and slow chips are reported, and so is a bus that sticks during an update. A recovery succeeds once the fault is gone.
+- A worn byte costs no other neighbor. After a timeout, the next call waits for the chip, and enough recoveries get past a chip that stays slow.
