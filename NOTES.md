@@ -1,11 +1,5 @@
 # Notes
 ## Open questions
-- **May an erase take in a sector that the range doesn't touch?** It could be quicker, as when a range fills 15 sectors of a block of 16. But a power cut would then destroy a sector that the caller never named, such as a boot loader's. The driver never does it, and "quickest" means the quickest plan that doesn't.
-- **May a sector that only needs bits cleared be erased along with its neighbors?** SPEC.md says that it never *forces* an erase. So it may be, but only by a larger erase that other sectors need, and only if that's quicker even after programming it again.
-- **Does "a stream of reads can't postpone an erase forever" cover a turn that never returns?** The update runs in the caller's own thread, so it can't take its next step during `on_turn`. An erase that has begun finishes even then, but one that hasn't waits for the turn. The driver could refuse reads after some time, but that would fail urgent reads by a limit that SPEC.md doesn't give, and still couldn't make the turn return. So it's left to the caller, and README.md says so.
-- **Should a read check that the chip is still there?** On a bus that has stuck since the probe, `driver.read` succeeds and gives all ones or all zeros. An update's check would catch that, for 8 more bytes on the bus, which would more than double the time of a one-byte read. So reads don't make it. Neither would catch a bus that drops out and comes back.
-- **Should urgent reads go on after a failed update?** There are no turns in a recovery, or while the next call waits for an erase that was left running. That's 150 ms for a usual 64 KiB block. Serving reads then would take a `recover_with_reads`, and refusing those that fall in the half-erased block.
-- **Is half of the time too much to promise an erase?** After a read of 100 KB, the next urgent read waits 16 ms on the usual board. Owing the erase only the chip's minimum run would cut that to 0.1 ms, but large reads could then stretch an erase over a hundredfold.
 - **May the plan take memory besides the one sector?** It takes 16 bytes for each sector of the largest block. So a 256 MiB chip with 4 KiB sectors and a whole-chip erase is refused, unless `max_memory` is raised. The driver could leave such an erase unused instead, and not be the quickest.
 - **What should a recovery do with a block that's both slow and worn?** If a neighbor has a bit stuck at 0, each recovery erases again, and if that erase always times out, none puts anything back. `driver.read` still gives the neighbors, but `abandon_recovery` loses them. It could program what it can before it gives up, but then it could fail.
 
@@ -22,12 +16,18 @@
 ## Other rules
 - A chip whose parameter table is damaged or makes no sense is refused, and there's no table of known chips to fall back on.
 - "Quickest" counts the table's typical times for erases and programs, and not time on the bus. On a tie, the smaller erases win.
+- No erase takes in a sector that the range doesn't touch, even if that would be quicker. A power cut could then destroy a sector that the caller never named.
+- A sector that only needs bits cleared may be swept into a larger erase that other sectors need, if that's quicker even after programming it again.
 - One erase can take in both ends of the range only if the neighbors at both ends together fit in a sector.
 - A page that an end of the range falls inside is programmed in parts after an erase, one for the data and one for the neighbors on each side.
 - After a failed update, the bytes in its range may be anything. A recovery only erases their block again if a neighbor needs a bit set, and keeps what earlier tries got done.
 - An update or a recovery on a bus that has stuck fails with `no_answer` if every byte seemed right.
+- Plain reads don't check that the chip is still there. On a bus that has stuck since the probe, they succeed, and give all ones or all zeros.
 - After a failed update, `read`, `update` and `recover` first wait for whatever the chip is still doing, and don't suspend it. Each call waits for up to that work's longest time, even if it has timed out before.
-- An urgent read waits for a program, and for an erase whose typical time is no longer than the suspend latency. After a long read, the next one may wait for as long again while the erase runs.
+- There are no turns in a recovery, or while a call waits for leftover work.
+- A turn that never returns is the caller's affair, and its reads aren't refused.
+- An urgent read waits for a program, and for an erase whose typical time is no longer than the suspend latency.
+- An erase keeps its half of the time, so after a long urgent read, the next one may wait for as long again.
 - An urgent read that fails doesn't stop the update. It may leave the erase suspended until the next read, or the end of the turn. So even a read from memory polls a chip that's at work, and can fail as a poll can.
 - Only time in which an erase was surely running counts toward a timeout. So the more often a slow chip is suspended, the later it's reported.
 - A probe first lets the chip finish any work from before a reset, for up to `startup_wait`.
