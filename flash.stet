@@ -41,6 +41,22 @@ spec fn Driver.witness(self) -> Witness { @workspace.view(@activity.witness) }
 
 // Asks the chip to describe itself, and returns a driver for it.
 pub fn probe(options: Options = Options {}) -> Driver fails Problem uses board.Board {
+  // A chip with a sound table is only refused if not even its smallest erase fits.
+  claim if last read_parameters returned listed {
+    least = listed.sector_size + 16
+    if least <= options.max_memory { succeeds } else { fails Problem.needs_memory(least) }
+  }
+
+  // The driver has just the table's erases whose plans fit, and takes no more than it's allowed.
+  claim if succeeds {
+    last read_parameters returned listed
+      and result.chip.erases == listed.erases.filter(erase => {
+        listed.sector_size + erase.size / listed.sector_size * 16 <= options.max_memory
+      })
+  }
+
+  claim if succeeds { result.workspace.memory() <= options.max_memory }
+
   finish_earlier_work(options)
   chip = read_parameters()
   workspace = Workspace.new(chip, options.max_memory)

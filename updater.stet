@@ -51,6 +51,9 @@ pub type Workspace {
   at_risk: Rewrite? = none,
 }
 
+// Returns the bytes in its lists. A Sector and an item of the plan take 8 each.
+pub spec fn Workspace.memory(self) -> Int { @scratch.size + 8 * @sectors.size + 8 * @plan.size }
+
 // Says that a recovery would make an erase that this chip does.
 pub spec fn Workspace.suits(self, chip: Parameters) -> Bool {
   if @at_risk is some(rewrite) { chip.can_erase(rewrite.kind, rewrite.block) } else { true }

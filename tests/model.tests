@@ -1,13 +1,20 @@
 // Compares the driver with a slow, plain account of what an update should do. That tries every
 // erase at every sector from left to right, and calls none of the driver's code.
 
-import flash
+import flash { Options }
 import random
 import flash/board { Board }
 import flash/simulator { Model }
 import ./worlds { any_chip, any_update }
 
-data Case { model: Model, before: List<u8>, after: List<u8>, start: Int, end: Int }
+data Case {
+  model: Model,
+  max_memory: Size,
+  before: List<u8>,
+  after: List<u8>,
+  start: Int,
+  end: Int,
+}
 
 fn Case.sector_size(self) -> Int {
   @model.erases.map(erase => Int(erase.size)).min() else panic("a chip can erase")
@@ -34,7 +41,8 @@ fn Case.may_erase(self, from: Int, size: Int) -> Bool {
   sector = @sector_size()
   neighbors = max(@start - from, 0) + max(from + size - @end, 0)
   ends_are_touched = from + sector > @start and from + size - sector < @end
-  from % size == 0 and ends_are_touched and neighbors <= sector
+  can_plan = sector + size / sector * 16 <= @max_memory
+  from % size == 0 and ends_are_touched and neighbors <= sector and can_plan
 }
 
 fn Case.quickest_time(self) -> Int {
@@ -65,11 +73,17 @@ test "any update of any chip is right, as quick as can be, and erases only for a
 ) {
   var rng = random.new(seed)
   var chip = any_chip(edit rng)
-  var driver = with Board = edit chip { flash.probe() }
+
+  // Half of the time, that's just enough to plan some size of block, or a byte too little.
+  least = chip.memory.size / 32 + 16
+  spare = max(((1 << rng.below(6)) - 1) * 16 - rng.below(2), 0)
+  max_memory = if rng.chance(0.5) { least + spare } else { Options {}.max_memory }
+  var driver = with Board = edit chip { flash.probe(Options { max_memory }) }
   for _ in 0..5 {
     update = any_update(edit rng, chip.memory)
     case = Case {
       model: chip.model,
+      max_memory,
       before: chip.memory,
       after: update.applied_to(chip.memory),
       start: update.address,
