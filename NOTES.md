@@ -1,20 +1,20 @@
 # Notes
 ## Open questions
-- **May the plan take memory besides the one sector?** It takes 16 bytes for each sector of the largest block. So a 256 MiB chip with 4 KiB sectors and a whole-chip erase is refused, unless `max_memory` is raised. The driver could leave such an erase unused instead, and not be the quickest.
 - **What should a recovery do with a block that's both slow and worn?** If a neighbor has a bit stuck at 0, each recovery erases again, and if that erase always times out, none puts anything back. `driver.read` still gives the neighbors, but `abandon_recovery` loses them. It could program what it can before it gives up, but then it could fail.
 
 ## Rules that must always hold
 1. After a successful update, the range holds my bytes, and every byte outside it has kept its value.
 2. Nothing is erased for a sector that only needs bits cleared.
 3. No program command crosses a page boundary.
-4. An update uses the quickest mix of erase sizes that one sector of scratch memory allows.
+4. An update uses the quickest mix of the erase sizes in `driver.chip` that one sector of scratch memory allows.
 5. However many reads I make, an erase that has begun still finishes, and so does the whole update if each of my turns returns.
 6. A read in the middle of an update never gives me half-erased or half-written bytes.
 7. An update that fails doesn't lose my neighboring bytes, as long as the power stays on and the chip can still hold them.
 8. A chip that keeps to the times in its table is never reported as too slow.
+9. A chip with a sound table is never refused for memory if its smallest erase fits, and the driver never takes more memory than I allow.
 
 ## Other rules
-- A chip whose parameter table is damaged or makes no sense is refused, and there's no table of known chips to fall back on.
+- A chip whose parameter table is damaged or makes no sense is refused, even if the flaw is in an erase that would be left unused. There's no table of known chips to fall back on.
 - "Quickest" counts the table's typical times for erases and programs, and not time on the bus. On a tie, the smaller erases win.
 - No erase takes in a sector that the range doesn't touch, even if that would be quicker. A power cut could then destroy a sector that the caller never named.
 - A sector that only needs bits cleared may be swept into a larger erase that other sectors need, if that's quicker even after programming it again.

@@ -32,7 +32,7 @@ fn main() {
 
 | Call | What it does |
 |-|-|
-| `probe(options)` | Reads the chip's table, and returns a driver. `driver.chip` has the sizes and times. |
+| `probe(options)` | Reads the chip's table, and returns a driver. `driver.chip` has the sizes and times, and the erases that the driver will use. |
 | `driver.read(address, edit out)` | Fills `out` from the chip. |
 | `driver.update(address, data)` | Writes and verifies the range, and keeps every other byte. |
 | `driver.update_with_reads(address, data, on_turn)` | Does the same, and calls `on_turn` after each poll and each 256 bytes that it reads. |
@@ -46,14 +46,16 @@ Calls fail with a `flash.Problem` (problem.stet). For real hardware, provide the
 
 **Recovery.** While `needs_recovery()` is true, dropping the driver loses neighbors. A recovery can fail too, so a program that goes on should keep the driver and try again. On a chip that has grown slow, each try gets a page further. After a `mismatch`, all but the worn bytes are back, and `abandon_recovery` loses nothing more. There are no turns in a recovery, or while a call waits for work that a failed update left running.
 
-**Memory.** A probe allocates one sector of scratch memory, and 16 bytes of plan for each sector of the largest block, or 4,352 bytes for a usual chip. `max_memory` limits those, and leaves out the table, which is under 3 KB on the chip. Updates also use a 256-byte buffer on the stack.
+**Memory.** A probe allocates one sector of scratch memory, and 16 bytes of plan for each sector of the largest block that it will erase, or 4,352 bytes for a usual chip. `max_memory` limits those, and leaves out the table, which is under 3 KB on the chip. Updates also use a 256-byte buffer on the stack.
+
+An erase size whose plan doesn't fit is left unused, and updates take the quickest mix of the rest. A probe only fails with `needs_memory` if not even the smallest erase fits. Its number is the least `max_memory` that would do, which is 4,112 for a usual chip.
 
 **Power cuts.** An update isn't atomic. A power cut can lose any of the sectors that the range touches, with the neighbors in them, but no other sector.
 
 **Speed.** On the simulated board's 50 MHz bus, replacing all of a 16 MiB chip takes 91 s, of which 84 s is the chip's own work. The driver and the simulator together need about 40 ms of a desktop processor for it.
 
 ## What's proved
-The claims are in flash.stet, unless another file is named. They read the bytes on the bus as CHIP.md does (transfers.stet), with the sizes and opcodes that the probe found. They leave out anything that your own `on_turn` sends to the board or allocates. None of them says that a call succeeds.
+The claims are in flash.stet, unless another file is named. They read the bytes on the bus as CHIP.md does (transfers.stet), with the sizes and opcodes that the probe found. They leave out anything that your own `on_turn` sends to the board or allocates. None of them says that a read, an update or a recovery succeeds.
 
 **Your bytes**
 - After a successful update, the range holds the data, and every other byte has kept its value. For a byte that was erased or programmed, that's because it was read back, so there the rule is checked on every update.
@@ -77,6 +79,8 @@ That an erase then finishes depends on the chip, and is only tested. That the up
 
 **The table and memory**
 - No parameter table can make the parser panic. One that's accepted has a page that fits in a sector, and addresses that reach the whole chip. The erase opcodes that the driver keeps from it differ from each other and from the fixed commands (parameters.stet). That each field is taken from the right place is only tested.
+- Once a probe has read and accepted a table, it succeeds if the smallest erase fits in `max_memory`, and otherwise fails with the least that would do. Of the quickest erases for each size, it keeps just those that fit.
+- The scratch memory and the plan fit in `max_memory`, counting 16 bytes for each sector of the plan. The compiler's layout isn't part of that proof.
 - After a probe, the driver's reads, updates and recoveries allocate nothing (proved.stet).
 
 ## What's checked on every update
@@ -84,7 +88,7 @@ Each page that's erased or programmed is read back and compared, and so are the 
 
 ## What's only tested
 These are tested on the simulated chip, which panics at any command that the data sheet forbids, and spoils a block as soon as its erase starts. The random chips take their typical times, their longest or anything up to those, on buses of many speeds. Nothing has been run on hardware.
-- An update of a healthy chip succeeds without a panic, and its total work equals the quickest that a plain model finds, on random chips and ranges.
+- An update of a healthy chip succeeds without a panic, and its total work equals the quickest that a plain model finds, on random chips, ranges and limits on memory.
 - Reads in the middle of an update give the right bytes, and an erase finishes under endless reads in about twice its time.
 - A healthy chip isn't reported as too slow, and no run of an erase is cut short, even with bus errors and interrupts.
 - Damaged tables, bus errors, worn bytes and slow chips are reported, and so is a bus that sticks during an update. A recovery succeeds once the fault is gone.

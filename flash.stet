@@ -28,7 +28,8 @@ pub data Options {
   // How long `probe` waits for work that began before a reset. The chip can't be asked how long
   // that may take until it has finished.
   startup_wait: Micros = 300_000_000,
-  // The most bytes that `probe` may allocate, since the chip's table decides how many it needs.
+  // The most bytes that `probe` may allocate. An erase that's too large to plan in them is left
+  // unused, and isn't listed in `driver.chip`.
   max_memory: Size = 1 << 20,
 }
 
@@ -58,8 +59,8 @@ pub fn probe(options: Options = Options {}) -> Driver fails Problem uses board.B
   claim if succeeds { result.workspace.memory() <= options.max_memory }
 
   finish_earlier_work(options)
-  chip = read_parameters()
-  workspace = Workspace.new(chip, options.max_memory)
+  chip = updater.fit_to_memory(read_parameters(), options.max_memory)
+  workspace = Workspace.new(chip)
   Driver { chip, activity: Activity.new(options.poll_interval), workspace }
 }
 

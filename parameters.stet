@@ -28,13 +28,14 @@ pub type Parameters {
   pub readonly address_size: Int,
   pub readonly program: Timing,
   pub readonly suspend: Suspend?,
-  // The quickest command for each size, from the smallest size to the largest.
+  // The quickest command for each size, from the smallest size to the largest. A driver only
+  // lists the sizes that it has the memory to plan.
   pub readonly erases: List<Erase>,
 }
   claim @address_size == 4 or (@address_size == 3 and @capacity <= 1 << 24)
   claim @page_size <= @sector_size <= @capacity
   claim @erases.size > 0 and @erases[0].size == @sector_size
-  claim @erases[@erases.size - 1].size >= @sector_size
+  claim every erase in @erases { erase.size >= @sector_size }
   claim every erase in @erases { not opcodes.is_reserved(erase.opcode) }
   claim has_one_meaning_each(@erases)
 
@@ -49,6 +50,13 @@ pub fn Parameters.largest_block(self) -> BlockSize { @erases[@erases.size - 1].s
 // Returns the command that erases this many sectors at once, if the chip has one.
 pub fn Parameters.erase_of(self, sectors: Int) -> Erase? {
   @erases.first_where(erase => erase.size / @sector_size == sectors)
+}
+
+// Leaves out the commands that erase more than this many sectors at once.
+internal fn Parameters.with_erases_up_to(take self, sectors: Int) -> Parameters {
+  proved require sectors >= 1
+
+  Parameters { ..self, erases: @erases.filter(erase => erase.size / @sector_size <= sectors) }
 }
 
 // Says that this is one of the chip's commands, and that one of its blocks starts at `address`.
@@ -112,7 +120,9 @@ fn parse_erases(entries: [u8], capacity: BlockSize) -> List<Erase> fails Flaw {
   }
 
   claim if succeeds { has_one_meaning_each(result) }
-  claim if succeeds and result.size > 0 { result[0].size <= result[result.size - 1].size }
+  claim if succeeds {
+    every erase in result { result[0].size <= erase.size }
+  }
 
   var erases = List<Erase>()
   for index in 0..entries.size / entry_size {

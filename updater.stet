@@ -84,11 +84,15 @@ pub spec fn Workspace.view(self, witness: Witness) -> Witness {
   if @at_risk is some(rewrite) { rewrite.as_saved(@scratch, witness) } else { witness }
 }
 
-pub fn Workspace.new(chip: Parameters, max_memory: Size) -> Workspace {
-  count = chip.largest_block() / chip.sector_size
-  needed = chip.sector_size + count * notes_per_sector
-  if needed > max_memory { fail Problem.needs_memory(needed) }
+// Leaves out any erase that would make the chip's workspace larger than `max_memory`.
+pub fn fit_to_memory(take chip: Parameters, max_memory: Size) -> Parameters {
+  least = chip.sector_size + notes_per_sector
+  if least > max_memory { fail Problem.needs_memory(least) }
+  chip.with_erases_up_to((max_memory - chip.sector_size) / notes_per_sector)
+}
 
+pub fn Workspace.new(chip: Parameters) -> Workspace {
+  count = chip.largest_block() / chip.sector_size
   Workspace {
     scratch: List.filled(chip.sector_size, 0),
     sectors: List.filled(count, Sector {}),

@@ -78,6 +78,6 @@ test "an update outside the chip is refused" {
 }
 
 test "a probe allocates no more than it's allowed" {
-  expect flash.probe(Options { max_memory: 4352 }) succeeds
-  expect flash.probe(Options { max_memory: 4351 }) fails :needs_memory(4352)
+  expect flash.probe(Options { max_memory: 4352 }).chip.largest_block() == 65_536
+  expect flash.probe(Options { max_memory: 4351 }).chip.largest_block() == 32_768
 }
