@@ -31,9 +31,9 @@ StuckBus is Board {
 }
 
 // Passes on this many transfers. After those, the chip hears nothing, and the bus is stuck.
-type BreakingBus { transfers_left: Int, byte: u8 }
+pub data BreakingBus { transfers_left: Int, byte: u8 }
 
-BreakingBus is Board {
+pub BreakingBus is Board {
   forward now, pause
 
   fn send(edit self, command: [u8], data: [u8]) {

@@ -1,8 +1,11 @@
 // Blocks at the end of their lives, which are slow and worn at once.
 
 import flash { Driver, Problem }
+import random { Rng }
 import flash/board { Board, Micros }
-import flash/simulator { Chip }
+import flash/simulator { Chip, Glitch }
+import ./faults { BreakingBus }
+import ./worlds { Update, any_chip, any_update }
 
 // The bits of `mask` in this byte stay as they are in `value`.
 data StuckBits { address: Int, mask: u8, value: u8 }
@@ -95,4 +98,98 @@ test "if both faults go straight after the update, the first recovery succeeds" 
     expect driver.recover() succeeds
     expect Board.chip.memory[0x1010..0x2000].all(byte => byte == 0x5a)
   }
+}
+
+test "each late erase or program times out, and a bus error between tries undoes no progress" {
+  with Board = old_chip(11, 11, each(stuck_at_0, stuck_at_1)) {
+    var driver = after_late_update(), timeouts = 1
+    for _ in 0..25 {
+      Board.chip.glitch = Glitch { transfer: Board.chip.transfers + 1, arrives: false }
+      expect driver.recover() fails :bus_error
+      driver.recover() catch e {
+        if e is :mismatch(0x1100) { break }
+        expect e == :timed_out
+        timeouts += 1
+      }
+    }
+
+    expect timeouts == Board.chip.erased.size + Board.chip.programs
+    expect Board.chip.memory[0x1010..0x2000].count(byte => byte == 0x5a) == 4079
+  }
+}
+
+// Its erases, its programs or both are late, but within the next call's wait. It has a few worn
+// bytes, within a sector of an end of the range.
+fn any_old_chip(edit rng: Rng, take chip: Chip, update: Update) -> OldChip {
+  (margin, size) = (Int(chip.model.margin), chip.memory.size)
+  stuck = List.filled_by(rng.below(4), _ => {
+    end = if rng.chance(0.5) { update.address } else { update.address + update.data.size }
+    address = (end + rng.between(-size / 32, size / 32)).clamp(0, size - 1)
+    StuckBits { address, mask: u8(rng.below(256)), value: u8(rng.below(256)) }
+  })
+
+  late = rng.between(margin + 1, 2 * margin)
+  (erase_slowdown, program_slowdown) = match rng.below(3) {
+    0 => (late, 1)
+    1 => (1, late)
+    else => (late, late)
+  }
+
+  chip.dice = none
+  OldChip { chip, erase_slowdown, program_slowdown, stuck }
+}
+
+// Tries a recovery on a bus that may glitch, or stick until the call is over.
+fn recover_on_bad_bus(edit rng: Rng, edit old_chip: OldChip, edit driver: Driver) {
+  delay = rng.below(1 << rng.below(8))
+  if rng.chance(0.5) {
+    transfer = old_chip.chip.transfers + 1 + delay
+    old_chip.chip.glitch = Glitch { transfer, arrives: rng.chance(0.5) }
+    with Board = edit old_chip {
+      driver.recover() catch _ {}
+    }
+
+    old_chip.chip.glitch = none
+  } else {
+    with Board = edit old_chip {
+      byte: u8 = if rng.chance(0.5) { 0 } else { 0xff }
+      with Board = BreakingBus { transfers_left: delay, byte } {
+        driver.recover() catch _ {}
+      }
+
+      // A bus that's stuck at 0 hides a busy chip.
+      Board.pause(1_000_000)
+    }
+  }
+}
+
+test "on any block that's slow and worn, enough recoveries put back all that it can hold" (
+  seed: u64,
+) {
+  var rng = random.new(seed)
+  chip = any_chip(edit rng)
+  update = any_update(edit rng, chip.memory)
+  var expected = copy chip.memory, old_chip = any_old_chip(edit rng, chip, update)
+  worn = old_chip.stuck.map(bits => Problem.mismatch(bits.address))
+  var driver = with Board = edit old_chip { flash.probe() }
+  with Board = edit old_chip {
+    driver.update(update.address, update.data) catch e { expect e == :timed_out or worn.has(e) }
+  }
+
+  for _ in 0..rng.below(6) { recover_on_bad_bus(edit rng, edit old_chip, edit driver) }
+
+  // That's one try for an erase, one for each page and each end of the range, and one to finish.
+  tries = driver.chip.sector_size / driver.chip.page_size + 4
+  var found = List.filled(expected.size, u8(0))
+  with Board = edit old_chip {
+    recover_within(edit driver, tries) catch e { expect worn.has(e) }
+    driver.abandon_recovery()
+    driver.read(0, edit found)
+  }
+
+  if not old_chip.chip.erased.is_empty() {
+    for bits in old_chip.stuck { bits.apply(edit expected) }
+  }
+
+  expect update.applied_to(found) == update.applied_to(expected)
 }
