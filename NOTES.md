@@ -1,6 +1,6 @@
 # Notes
 ## Open questions
-- **What should a recovery do with a block that's both slow and worn?** If a neighbor has a bit stuck at 0, each recovery erases again, and if that erase always times out, none puts anything back. `driver.read` still gives the neighbors, but `abandon_recovery` loses them. It could program what it can before it gives up, but then it could fail.
+There are none.
 
 ## Rules that must always hold
 1. After a successful update, the range holds my bytes, and every byte outside it has kept its value.
@@ -12,6 +12,7 @@
 7. An update that fails doesn't lose my neighboring bytes, as long as the power stays on and the chip can still hold them.
 8. A chip that keeps to the times in its table is never reported as too slow.
 9. A chip with a sound table is never refused for memory if its smallest erase fits, and the driver never takes more memory than I allow.
+10. A worn byte costs me no other neighbor, even on a block that has also grown slow.
 
 ## Other rules
 - A chip whose parameter table is damaged or makes no sense is refused, even if the flaw is in an erase that would be left unused. There's no table of known chips to fall back on.
@@ -21,6 +22,8 @@
 - One erase can take in both ends of the range only if the neighbors at both ends together fit in a sector.
 - A page that an end of the range falls inside is programmed in parts after an erase, one for the data and one for the neighbors on each side.
 - After a failed update, the bytes in its range may be anything. A recovery only erases their block again if a neighbor needs a bit set, and keeps what earlier tries got done.
+- Each late erase or program is reported as `timed_out`, and the next recovery carries on after it. So if they all finish within the next call's wait, enough recoveries end in success or in a `mismatch` at a worn byte.
+- A recovery may repeat the update's erase. But once a recovery has erased and timed out, no other erases until one has ended in a `mismatch`, even if the fault has gone by then. The one after that starts over.
 - An update or a recovery on a bus that has stuck fails with `no_answer` if every byte seemed right.
 - Plain reads don't check that the chip is still there. On a bus that has stuck since the probe, they succeed, and give all ones or all zeros.
 - After a failed update, `read`, `update` and `recover` first wait for whatever the chip is still doing, and don't suspend it. Each call waits for up to that work's longest time, even if it has timed out before.

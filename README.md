@@ -44,7 +44,12 @@ Calls fail with a `flash.Problem` (problem.stet). For real hardware, provide the
 
 **Turns.** An update goes no further until `on_turn` returns. An erase that has begun finishes however long a turn reads for, but the next step doesn't start. So a turn that reads until its queue is empty can keep an erase from ever starting, if requests arrive as fast as they're served. Make a limited number of reads in each turn, and leave the rest for the next.
 
-**Recovery.** While `needs_recovery()` is true, dropping the driver loses neighbors. A recovery can fail too, so a program that goes on should keep the driver and try again. On a chip that has grown slow, each try gets a page further. After a `mismatch`, all but the worn bytes are back, and `abandon_recovery` loses nothing more. There are no turns in a recovery, or while a call waits for work that a failed update left running.
+**Recovery.** While `needs_recovery()` is true, dropping the driver loses neighbors. A recovery can fail too, so a program that goes on should keep the driver and try again. There are no turns in a recovery, or while a call waits for work that a failed update left running.
+
+**When to abandon.** That depends on how the latest `recover` failed.
+- After `timed_out`, try again. On a block that has grown slow, each try gets an erase or a page further, even if the block is worn too. Allow four more tries than a sector has pages, or 20 for a usual chip. If they all time out, the chip is taking over twice its longest times, or is dead. Abandoning then loses neighbors, so first copy them out with `driver.read`, if the chip gets ready at all.
+- After `mismatch`, stop and call `abandon_recovery`. Every neighbor that the chip can hold is on it, so only the worn bytes are lost. Another try may erase the block again, which helps if the fault has gone, but then you have to go on until a success or the next `mismatch`.
+- After any other failure, mend its cause and try again. That goes for a `mismatch` too, if the bus has stuck, which a new `probe` would show.
 
 **Memory.** A probe allocates one sector of scratch memory, and 16 bytes of plan for each sector of the largest block that it will erase, or 4,352 bytes for a usual chip. `max_memory` limits those, and leaves out the table, which is under 3 KB on the chip. Updates also use a 256-byte buffer on the stack.
 
@@ -91,5 +96,6 @@ These are tested on the simulated chip, which panics at any command that the dat
 - An update of a healthy chip succeeds without a panic, and its total work equals the quickest that a plain model finds, on random chips, ranges and limits on memory.
 - Reads in the middle of an update give the right bytes, and an erase finishes under endless reads in about twice its time.
 - A healthy chip isn't reported as too slow, and no run of an erase is cut short, even with bus errors and interrupts.
-- Damaged tables, bus errors, worn bytes and slow chips are reported, and so is a bus that sticks during an update. A recovery succeeds once the fault is gone.
+- Damaged tables, bus errors, worn bytes and slow chips are reported, and so is a bus that sticks during an update. A recovery succeeds once the fault is gone, though a `mismatch` may come first if the block was both slow and worn.
 - A worn byte costs no other neighbor. After a timeout, the next call waits for the chip, and enough recoveries get past a chip that stays slow.
+- On a block that's both slow and worn, enough recoveries end in success or in a `mismatch` at a worn byte, with every neighbor that the chip can hold on it. That's so even if earlier tries met bus errors or a stuck bus.

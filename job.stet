@@ -197,15 +197,13 @@ pub fn Job.erase(
   @wait(edit activity, on_turn)
 }
 
-// Programs bytes that need no bit set, a page at a time. It skips a page that's to be blank, and if
-// `may_match`, one that's right already.
+// Programs bytes that need no bit set, a page at a time. It skips a page that's to be blank.
 pub fn Job.program(
   self,
   edit activity: Activity,
   address: Int,
   bytes: [u8],
   on_turn: fn(edit Reader),
-  may_match: Bool = false,
 ) {
   proved require activity.is_idle()
 
@@ -221,8 +219,7 @@ pub fn Job.program(
   while at < address + bytes.size {
     stop = next_boundary(at, @chip.page_size, address + bytes.size)
     page = bytes[at - address..stop - address]
-    is_right = may_match and @compare(edit activity, at, page, on_turn) is :nothing
-    if not is_right and not is_blank(page) {
+    if not is_blank(page) {
       commands.enable_writes()
       activity.start_program(@chip, at, page)
       @wait(edit activity, on_turn)

@@ -41,6 +41,14 @@ spec fn Rewrite.as_saved(self, scratch: [u8], witness: Witness) -> Witness {
     .after_reading(@end, @tail_in(scratch))
 }
 
+// How far the recoveries of a block have got. The chip can't show that, since a worn byte looks as
+// if it still needed its erase or its program, however many it has had.
+type Progress {
+  has_erased: Bool = false,
+  // The neighbors before this address were right, or have had their program.
+  resume_at: Int = 0,
+}
+
 // All the memory that an update needs. `scratch` is the size of a sector, and the other lists have
 // an item for each sector of the largest block.
 pub type Workspace {
@@ -49,6 +57,7 @@ pub type Workspace {
   plan: List<Size>,
   // This is set for as long as the scratch memory has the only copy of some neighbors.
   at_risk: Rewrite? = none,
+  progress: Progress = Progress {},
 }
 
 // Returns the bytes in its lists. A Sector and an item of the plan take 8 each.
@@ -368,7 +377,7 @@ fn Workspace.erase_keeping_neighbors(
   // A write-protected chip fails here, before anything is at risk.
   commands.enable_writes()
   (head_size, saved_size) = (rewrite.head_size(), rewrite.saved_size())
-  if saved_size > 0 { @at_risk = rewrite }
+  if saved_size > 0 { (@at_risk, @progress) = (rewrite, Progress {}) }
 
   held = Job { ..job, head: @scratch[..head_size], tail: @scratch[head_size..saved_size] }
   held.erase(edit activity, rewrite.kind, rewrite.block, on_turn)
@@ -378,13 +387,7 @@ fn Workspace.erase_keeping_neighbors(
 
 // Programs and verifies the neighbors that a job holds. They all go back before any is verified, so
 // that one worn byte doesn't keep the rest erased.
-fn Rewrite.put_back(
-  self,
-  edit activity: Activity,
-  held: Job,
-  on_turn: fn(edit Reader),
-  may_match: Bool = false,
-) {
+fn Rewrite.put_back(self, edit activity: Activity, held: Job, on_turn: fn(edit Reader)) {
   proved require held.head.size == @head_size() and held.head.size + held.tail.size == @saved_size()
   proved require activity.is_idle()
 
@@ -399,8 +402,14 @@ fn Rewrite.put_back(
     activity.witness.shows(@block, held.head) and activity.witness.shows(@end, held.tail)
   }
 
-  held.program(edit activity, @block, held.head, on_turn, may_match)
-  held.program(edit activity, @end, held.tail, on_turn, may_match)
+  held.program(edit activity, @block, held.head, on_turn)
+  held.program(edit activity, @end, held.tail, on_turn)
+  @verify_neighbors(edit activity, held, on_turn)
+}
+
+fn Rewrite.verify_neighbors(self, edit activity: Activity, held: Job, on_turn: fn(edit Reader)) {
+  proved require activity.is_idle()
+
   held.verify(edit activity, @block, held.head, on_turn)
   held.verify(edit activity, @end, held.tail, on_turn)
   commands.check_chip_answers()
@@ -408,7 +417,8 @@ fn Rewrite.put_back(
 
 pub fn Workspace.needs_recovery(self) -> Bool { @at_risk is not none }
 
-// This keeps whatever earlier tries got done, so that enough of them get past a slow chip.
+// This keeps whatever earlier tries got done, so that enough of them get past a slow chip, even
+// if it's worn too.
 pub fn Workspace.recover(edit self, edit activity: Activity, chip: Parameters) {
   proved require @suits(chip)
 
@@ -425,15 +435,62 @@ pub fn Workspace.recover(edit self, edit activity: Activity, chip: Parameters) {
   head = @scratch[..rewrite.head_size()]
   tail = @scratch[rewrite.head_size()..rewrite.saved_size()]
   held = Job { chip, address: rewrite.start, data: [], head, tail }
-  lacks_a_bit = held.compare(edit activity, rewrite.block, head, _ => {}) is :set_bits
-    or held.compare(edit activity, rewrite.end, tail, _ => {}) is :set_bits
-  if lacks_a_bit {
-    commands.enable_writes()
-    held.erase(edit activity, rewrite.kind, rewrite.block, _ => {})
+  var reached = @progress
+  {
+    should_erase = not reached.has_erased
+      and (held.compare(edit activity, rewrite.block, head, _ => {}) is :set_bits
+        or held.compare(edit activity, rewrite.end, tail, _ => {}) is :set_bits)
+    if should_erase {
+      commands.enable_writes()
+
+      // This undoes the programs of earlier tries, however this one ends.
+      @progress = Progress {}
+      reached = Progress { has_erased: true }
+      held.erase(edit activity, rewrite.kind, rewrite.block, _ => {})
+    }
+
+    reached.program_rest(edit activity, held, rewrite.block, head)
+    reached.program_rest(edit activity, held, rewrite.end, tail)
+    rewrite.verify_neighbors(edit activity, held, _ => {})
+  } catch e {
+    match e {
+      // The chip was seen at work on the last command, and the next call waits for that.
+      :timed_out => @progress = reached
+      // All has been tried, so the next recovery starts over, in case the fault has gone.
+      :mismatch(_) => @progress = Progress {}
+      // The last commands may never have reached the chip.
+      else => {}
+    }
+
+    fail e
   }
 
-  rewrite.put_back(edit activity, held, _ => {}, may_match: true)
   @at_risk = none
+}
+
+// Programs the pages of `bytes` that aren't right, from `resume_at` on. That moves past each page
+// before it's programmed, so as to count one that times out.
+fn Progress.program_rest(edit self, edit activity: Activity, held: Job, address: Int, bytes: [u8]) {
+  proved require activity.is_idle()
+
+  claim fails or activity.is_idle()
+  claim before Board.send(command, sent) {
+    stays_inside(held.chip, command, sent, Span { start: address, end: address + bytes.size })
+      and block_erased_by(held.chip, command, sent) is none
+  }
+
+  claim activity.witness.keeps_outside(old activity.witness, address, address + bytes.size)
+
+  var at = max(address, @resume_at)
+  while at < address + bytes.size {
+    @resume_at = next_boundary(at, held.chip.page_size, address + bytes.size)
+    page = bytes[at - address..@resume_at - address]
+    if held.compare(edit activity, at, page, _ => {}) is not :nothing {
+      held.program(edit activity, at, page, _ => {})
+    }
+
+    at = @resume_at
+  }
 }
 
 pub fn Workspace.abandon_recovery(edit self) { @at_risk = none }

@@ -103,9 +103,19 @@ test "if both faults go straight after the update, the first recovery succeeds" 
 test "each late erase or program times out, and a bus error between tries undoes no progress" {
   with Board = old_chip(11, 11, each(stuck_at_0, stuck_at_1)) {
     var driver = after_late_update(), timeouts = 1
+
+    // On a chip that's ready, the fifth transfer of a try can be its program or its erase.
+    delay = each(1..=5)
     for _ in 0..25 {
-      Board.chip.glitch = Glitch { transfer: Board.chip.transfers + 1, arrives: false }
-      expect driver.recover() fails :bus_error
+      Board.pause(45_000)
+      Board.chip.glitch = Glitch { transfer: Board.chip.transfers + delay, arrives: false }
+
+      // The last try only verifies, and may find the worn byte before the glitch is due.
+      driver.recover() catch e {
+        if e is :mismatch(0x1100) { break }
+        expect e == :bus_error
+      }
+
       driver.recover() catch e {
         if e is :mismatch(0x1100) { break }
         expect e == :timed_out
@@ -115,6 +125,35 @@ test "each late erase or program times out, and a bus error between tries undoes
 
     expect timeouts == Board.chip.erased.size + Board.chip.programs
     expect Board.chip.memory[0x1010..0x2000].count(byte => byte == 0x5a) == 4079
+  }
+}
+
+test "a bit that's lost between tries gets an erase, and the pages that were back go back again" {
+  with Board = old_chip(11, 11, stuck_at_0) {
+    Board.stuck = []
+    var driver = after_late_update()
+    expect recover_within(edit driver, 5) fails :timed_out
+    Board.pause(7700)
+    Board.chip.memory[0x1100] = 0x58
+
+    // The bus fails before the erase, on it, or in a poll after it.
+    Board.chip.glitch = Glitch { transfer: Board.chip.transfers + each(1..10), arrives: true }
+    expect driver.recover() fails :bus_error
+    expect recover_within(edit driver, 20) succeeds
+    expect Board.chip.memory[0x1010..0x2000].all(byte => byte == 0x5a)
+  }
+}
+
+test "a recovery takes nothing from the progress of one that was abandoned" {
+  with Board = old_chip(11, 11, stuck_at_0) {
+    Board.chip.memory[..0x1000].fill(0x5a)
+    var driver = after_late_update()
+    expect recover_within(edit driver, 5) fails :timed_out
+    driver.abandon_recovery()
+
+    expect driver.update(0, [0xa5; 16]) fails :timed_out
+    expect recover_within(edit driver, 17) succeeds
+    expect Board.chip.memory[16..0x1000].all(byte => byte == 0x5a)
   }
 }
 
@@ -141,6 +180,11 @@ fn any_old_chip(edit rng: Rng, take chip: Chip, update: Update) -> OldChip {
 
 // Tries a recovery on a bus that may glitch, or stick until the call is over.
 fn recover_on_bad_bus(edit rng: Rng, edit old_chip: OldChip, edit driver: Driver) {
+  // Otherwise the fault would nearly always hit the polls of the work that was left over.
+  if rng.chance(0.8) {
+    with Board = edit old_chip { Board.pause(1_000_000) }
+  }
+
   delay = rng.below(1 << rng.below(8))
   if rng.chance(0.5) {
     transfer = old_chip.chip.transfers + 1 + delay
@@ -167,8 +211,13 @@ test "on any block that's slow and worn, enough recoveries put back all that it 
   seed: u64,
 ) {
   var rng = random.new(seed)
-  chip = any_chip(edit rng)
-  update = any_update(edit rng, chip.memory)
+  var chip = any_chip(edit rng), update = any_update(edit rng, chip.memory)
+
+  // A slow update stops at its first command, so that usually has to be an erase.
+  if not update.data.is_empty() and rng.chance(0.9) {
+    (chip.memory[update.address], update.data[0]) = (0, 0xff)
+  }
+
   var expected = copy chip.memory, old_chip = any_old_chip(edit rng, chip, update)
   worn = old_chip.stuck.map(bits => Problem.mismatch(bits.address))
   var driver = with Board = edit old_chip { flash.probe() }
