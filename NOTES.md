@@ -23,7 +23,7 @@ There are none.
 - A page that an end of the range falls inside is programmed in parts after an erase, one for the data and one for the neighbors on each side.
 - After a failed update, the bytes in its range may be anything. A recovery only erases their block again if a neighbor needs a bit set, and keeps what earlier tries got done.
 - Each late erase or program is reported as `timed_out`, and the next recovery carries on after it. So if they all finish within the next call's wait, enough recoveries end in success or in a `mismatch` at a worn byte.
-- A recovery may repeat the update's erase. But once a recovery has erased and timed out, no other erases until one has ended in a `mismatch`, even if the fault has gone by then. The one after that starts over.
+- A recovery may repeat the update's erase. But once a recovery has erased and timed out, no later one erases until a try has ended in a `mismatch`, even if the fault has gone by then. The one after that starts over.
 - An update or a recovery on a bus that has stuck fails with `no_answer` if every byte seemed right.
 - Plain reads don't check that the chip is still there. On a bus that has stuck since the probe, they succeed, and give all ones or all zeros.
 - After a failed update, `read`, `update` and `recover` first wait for whatever the chip is still doing, and don't suspend it. Each call waits for up to that work's longest time, even if it has timed out before.

@@ -84,7 +84,7 @@ That an erase then finishes depends on the chip, and is only tested. That the up
 
 **The table and memory**
 - No parameter table can make the parser panic. One that's accepted has a page that fits in a sector, and addresses that reach the whole chip. The erase opcodes that the driver keeps from it differ from each other and from the fixed commands (parameters.stet). That each field is taken from the right place is only tested.
-- Once a probe has read and accepted a table, it succeeds if the smallest erase fits in `max_memory`, and otherwise fails with the least that would do. Of the quickest erases for each size, it keeps just those that fit.
+- Once a probe has read and accepted a table, it succeeds if the smallest erase fits in `max_memory`, and otherwise fails with the least that would do. Of the erases that the parser found, it keeps just those that fit.
 - The scratch memory and the plan fit in `max_memory`, counting 16 bytes for each sector of the plan. The compiler's layout isn't part of that proof.
 - After a probe, the driver's reads, updates and recoveries allocate nothing (proved.stet).
 
