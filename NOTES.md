@@ -3,22 +3,25 @@
 There are none.
 
 ## Rules that must always hold
-1. After a successful update, the range holds my bytes, and every byte outside it has kept its value.
+1. After a successful update, or a stream's last piece, the range holds my bytes, and every byte outside it has kept its value.
 2. Nothing is erased for a sector that only needs bits cleared.
 3. No program command crosses a page boundary.
 4. An update uses the quickest mix of the erase sizes in `driver.chip` that one sector of scratch memory allows.
-5. However many reads I make, an erase that has begun still finishes, and so does the whole update if each of my turns returns.
-6. A read in the middle of an update never gives me half-erased or half-written bytes.
-7. An update that fails doesn't lose my neighboring bytes, as long as the power stays on and the chip can still hold them.
+5. However many reads I make, an erase that has begun still finishes, and so does the whole update or piece if each of my turns returns.
+6. A read in the middle of an update or a stream never gives me half-erased or half-written bytes.
+7. An update or a piece that fails doesn't lose my neighboring bytes, as long as the power stays on and the chip can still hold them.
 8. A chip that keeps to the times in its table is never reported as too slow.
 9. A chip with a sound table is never refused for memory if its smallest erase fits, and the driver never takes more memory than I allow.
 10. A worn byte costs me no other neighbor, even on a block that has also grown slow.
+11. While a stream is open, whenever none of its calls is running, the counted bytes and every byte outside the range are on the chip itself.
+12. On a healthy chip, how I cut an image into pieces never changes the erases and programs, and no sector is erased twice.
+13. A stream takes no memory beyond the probe's, and allocates nothing.
 
 ## Other rules
 - A chip whose parameter table is damaged or makes no sense is refused, even if the flaw is in an erase that would be left unused. There's no table of known chips to fall back on.
-- "Quickest" counts the table's typical times for erases and programs, and not time on the bus. On a tie, the smaller erases win.
+- For an update, "quickest" counts the table's typical times for erases and programs, and not time on the bus. On a tie, the smaller erases win.
 - No erase takes in a sector that the range doesn't touch, even if that would be quicker. A power cut could then destroy a sector that the caller never named.
-- A sector that only needs bits cleared may be swept into a larger erase that other sectors need, if that's quicker even after programming it again.
+- A sector that only needs bits cleared may be swept into a larger erase that other sectors need. An update does that if it's quicker even after programming it again, and a stream does it on a guess.
 - One erase can take in both ends of the range only if the neighbors at both ends together fit in a sector.
 - A page that an end of the range falls inside is programmed in parts after an erase, one for the data and one for the neighbors on each side.
 - After a failed update, the bytes in its range may be anything. A recovery only erases their block again if a neighbor needs a bit set, and keeps what earlier tries got done.
@@ -26,7 +29,7 @@ There are none.
 - A recovery may repeat the update's erase. But once a recovery has erased and timed out, no later one erases until a try has ended in a `mismatch`, even if the fault has gone by then. The one after that starts over.
 - An update or a recovery on a bus that has stuck fails with `no_answer` if every byte seemed right.
 - Plain reads don't check that the chip is still there. On a bus that has stuck since the probe, they succeed, and give all ones or all zeros.
-- After a failed update, `read`, `update` and `recover` first wait for whatever the chip is still doing, and don't suspend it. Each call waits for up to that work's longest time, even if it has timed out before.
+- After a failed update or piece, `read`, `update`, `open_stream` and `recover` first wait for whatever the chip is still doing, and don't suspend it. Each call waits for up to that work's longest time, even if it has timed out before.
 - There are no turns in a recovery, or while a call waits for leftover work.
 - A turn that never returns is the caller's affair, and its reads aren't refused.
 - An urgent read waits for a program, and for an erase whose typical time is no longer than the suspend latency.
@@ -34,3 +37,14 @@ There are none.
 - An urgent read that fails doesn't stop the update. It may leave the erase suspended until the next read, or the end of the turn. So even a read from memory polls a chip that's at work, and can fail as a poll can.
 - Only time in which an erase was surely running counts toward a timeout. So the more often a slow chip is suspended, the later it's reported.
 - A probe first lets the chip finish any work from before a reset, for up to `startup_wait`.
+
+### Streams
+- A sector is written and verified by the piece that completes its part of the range, and only then counted. The rules above on split pages, stuck buses, turns and recoveries hold for a piece as for an update.
+- A sector that needs an erase is erased alone if the range covers only part of it, even if its neighbors are blank. Otherwise it gets the erase that starts there in the quickest mix for it and the later sectors wholly inside the range, supposing that each needs one unless it's blank. That counts typical erase times alone, and on a tie the smaller erases win.
+- A read gives every byte that I've given, even if it's held back or later in the current piece. One that takes in a byte that I haven't given is refused with `not_given`. In a turn it still polls the chip first, and can fail as a poll can.
+- A refused call, or a read that fails, leaves the stream and its count as they were. Any other failure of a piece closes the stream, and so does giving up. The range beyond the count may then hold anything.
+- While a stream is open, an update is refused with `update_in_stream`, and another stream with `second_stream`, even if they're empty. A bad range is reported first, and a negative size is one.
+- With no stream open, even an empty piece is refused with `no_stream`.
+- The count is 0 before the first stream, and starts again when one opens, even one of size 0.
+- A piece that completes no sector sends nothing to the chip, and has no turns.
+- A sector that an earlier, larger erase left with a bit stuck at 0 is erased once more before the `mismatch`.
