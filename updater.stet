@@ -49,15 +49,25 @@ type Progress {
   resume_at: Int = 0,
 }
 
+// Rewrites blocks, and keeps track of their neighbors. It's only lent the scratch memory, so that
+// the new data can be in the part of that which the neighbors leave free.
+type Rewriter {
+  // This is set for as long as the scratch memory has the only copy of some neighbors.
+  at_risk: Rewrite? = none,
+  progress: Progress = Progress {},
+}
+
+spec fn Rewriter.view(self, scratch: [u8], witness: Witness) -> Witness {
+  if @at_risk is some(rewrite) { rewrite.as_saved(scratch, witness) } else { witness }
+}
+
 // All the memory that an update needs. `scratch` is the size of a sector, and the other lists have
 // an item for each sector of the largest block.
 pub type Workspace {
   scratch: List<u8>,
   sectors: List<Sector>,
   plan: List<Size>,
-  // This is set for as long as the scratch memory has the only copy of some neighbors.
-  at_risk: Rewrite? = none,
-  progress: Progress = Progress {},
+  rewriter: Rewriter = Rewriter {},
 }
 
 // Returns the bytes in its lists. A Sector and an item of the plan take 8 each.
@@ -65,12 +75,16 @@ pub spec fn Workspace.memory(self) -> Int { @scratch.size + 8 * @sectors.size + 
 
 // Says that a recovery would make an erase that this chip does.
 pub spec fn Workspace.suits(self, chip: Parameters) -> Bool {
-  if @at_risk is some(rewrite) { chip.can_erase(rewrite.kind, rewrite.block) } else { true }
+  if @rewriter.at_risk is some(rewrite) {
+    chip.can_erase(rewrite.kind, rewrite.block)
+  } else {
+    true
+  }
 }
 
 // Returns the block that a recovery would rewrite, or no bytes if there's none.
 pub spec fn Workspace.block_at_risk(self) -> Span {
-  if @at_risk is some(rewrite) { rewrite.span() } else { Span { start: 0, end: 0 } }
+  if @rewriter.at_risk is some(rewrite) { rewrite.span() } else { Span { start: 0, end: 0 } }
 }
 
 // Says that if a transfer erases a block, a saved neighbor in it has been found to need that.
@@ -80,7 +94,7 @@ pub spec fn Workspace.erases_for_a_neighbor(
   command: [u8],
   sent: [u8],
 ) -> Bool {
-  if @at_risk is some(rewrite) {
+  if @rewriter.at_risk is some(rewrite) {
     erases_for_a_reason(chip, command, sent, rewrite.block, rewrite.head_in(@scratch))
       or erases_for_a_reason(chip, command, sent, rewrite.end, rewrite.tail_in(@scratch))
   } else {
@@ -89,9 +103,7 @@ pub spec fn Workspace.erases_for_a_neighbor(
 }
 
 // Returns what's known of a byte, taking it from the scratch memory if that has the only copy.
-pub spec fn Workspace.view(self, witness: Witness) -> Witness {
-  if @at_risk is some(rewrite) { rewrite.as_saved(@scratch, witness) } else { witness }
-}
+pub spec fn Workspace.view(self, witness: Witness) -> Witness { @rewriter.view(@scratch, witness) }
 
 // Leaves out any erase that would make the chip's workspace larger than `max_memory`.
 pub fn fit_to_memory(take chip: Parameters, max_memory: Size) -> Parameters {
@@ -110,18 +122,18 @@ pub fn Workspace.new(chip: Parameters) -> Workspace {
 }
 
 pub fn Workspace.run(edit self, edit activity: Activity, job: Job, on_turn: fn(edit Reader)) {
-  proved require job.address >= 0 and @at_risk is none
+  proved require job.address >= 0 and @rewriter.at_risk is none
   proved require activity.is_idle()
 
   claim before Board.send(command, sent) { is_called_for(job, command, sent) } except [on_turn]
-  claim @risks_only(job) and (fails or @at_risk is none)
+  claim @risks_only(job) and (fails or @rewriter.at_risk is none)
   claim @view(activity.witness)
     .keeps_outside(old activity.witness, job.address, job.address + job.data.size)
   claim if succeeds { activity.witness.shows(job.address, job.data) }
 
   var at = job.address
   while at < job.end() {
-    invariant job.address <= at <= job.address + job.data.size and @at_risk is none
+    invariant job.address <= at <= job.address + job.data.size and @rewriter.at_risk is none
     invariant activity.witness.keeps_outside(old activity.witness, job.address, at)
     invariant at == job.address
       or at == job.address + job.data.size
@@ -145,14 +157,15 @@ fn Workspace.update_block(
   end: Int,
   on_turn: fn(edit Reader),
 ) {
-  proved require 0 <= job.address <= start < end <= job.address + job.data.size and @at_risk is none
+  proved require 0 <= job.address <= start < end <= job.address + job.data.size
+    and @rewriter.at_risk is none
   proved require start == job.address or start % job.chip.sector_size == 0
   proved require end == job.address + job.data.size or end % job.chip.sector_size == 0
   proved require activity.is_idle()
 
   claim fails or activity.is_idle()
   claim before Board.send(command, sent) { is_called_for(job, command, sent) } except [on_turn]
-  claim @risks_only(job) and (fails or @at_risk is none)
+  claim @risks_only(job) and (fails or @rewriter.at_risk is none)
   claim @view(activity.witness).keeps_outside(old activity.witness, start, end)
   claim if succeeds { is_done(job, activity.witness, start, end) }
 
@@ -177,7 +190,7 @@ fn Workspace.update_block(
 
   var index = 0
   while index < count {
-    invariant 0 <= index <= count and @at_risk is none
+    invariant 0 <= index <= count and @rewriter.at_risk is none
     invariant are_marked_rightly(job, base, @sectors, count, surveyed)
     invariant activity.witness.keeps_outside(surveyed, start, min(base + index * size, end))
     invariant is_done(job, activity.witness, start, base + index * size)
@@ -198,7 +211,7 @@ fn Workspace.update_block(
       }
 
       prove needs_erase(job, address, address + kind.size)
-      @rewrite(edit activity, job, kind, address, on_turn)
+      @rewriter.rewrite(edit activity, job, kind, address, edit @scratch, on_turn)
     } else if @sectors[index].is_changed {
       (from, to) = (max(address, start), min(address + size, end))
       may_match = @sectors[index].extra_programs > 0
@@ -314,12 +327,13 @@ fn used_pages(
 }
 
 // Erases a block, and fills it with its old neighbors and its new data.
-fn Workspace.rewrite(
+fn Rewriter.rewrite(
   edit self,
   edit activity: Activity,
   job: Job,
   kind: Erase,
   block: Int,
+  edit scratch: [u8],
   on_turn: fn(edit Reader),
 ) {
   spec span = Span { start: block, end: block + kind.size }
@@ -331,9 +345,12 @@ fn Workspace.rewrite(
     stays_inside(job.chip, command, sent, span) and erases_only(job.chip, command, sent, span)
   } except [on_turn]
 
-  claim @at_risk is none or (fails and @suits(job.chip) and @block_at_risk() == span)
+  claim if @at_risk is some(left) {
+    fails and job.chip.can_erase(left.kind, left.block) and left.span() == span
+  }
+
   claim fails or activity.is_idle()
-  claim @view(activity.witness).keeps_outside(
+  claim @view(scratch, activity.witness).keeps_outside(
     old activity.witness,
     max(span.start, job.address),
     min(span.end, job.address + job.data.size),
@@ -343,27 +360,28 @@ fn Workspace.rewrite(
   (start, end) = (max(block, job.address), min(block + kind.size, job.end()))
   rewrite = Rewrite { kind, block, start, end }
   (head_size, saved_size) = (rewrite.head_size(), rewrite.saved_size())
-  job.save(edit activity, block, edit @scratch[..head_size], on_turn)
-  job.save(edit activity, end, edit @scratch[head_size..saved_size], on_turn)
+  job.save(edit activity, block, edit scratch[..head_size], on_turn)
+  job.save(edit activity, end, edit scratch[head_size..saved_size], on_turn)
 
   // The neighbors go back first, to shorten the time in which a power cut would lose them.
-  @erase_keeping_neighbors(edit activity, job, rewrite, on_turn)
-  held = Job { ..job, head: @scratch[..head_size], tail: @scratch[head_size..saved_size] }
+  @erase_keeping_neighbors(edit activity, job, rewrite, scratch, on_turn)
+  held = Job { ..job, head: scratch[..head_size], tail: scratch[head_size..saved_size] }
   held.write(edit activity, start, job.data_in(start, end), on_turn)
 }
 
-fn Workspace.erase_keeping_neighbors(
+fn Rewriter.erase_keeping_neighbors(
   edit self,
   edit activity: Activity,
   job: Job,
   rewrite: Rewrite,
+  scratch: [u8],
   on_turn: fn(edit Reader),
 ) {
   proved require job.chip.can_erase(rewrite.kind, rewrite.block) and @at_risk is none
   proved require activity.is_idle()
 
   // Whatever fails, each neighbor is still on the chip or in the scratch memory.
-  claim @view(activity.witness).keeps(rewrite.as_saved(old @scratch, old activity.witness))
+  claim @view(scratch, activity.witness).keeps(rewrite.as_saved(scratch, old activity.witness))
     or (fails and identical(self, old self) and activity.witness == old activity.witness)
 
   claim before Board.send(command, sent) {
@@ -379,7 +397,7 @@ fn Workspace.erase_keeping_neighbors(
   (head_size, saved_size) = (rewrite.head_size(), rewrite.saved_size())
   if saved_size > 0 { (@at_risk, @progress) = (rewrite, Progress {}) }
 
-  held = Job { ..job, head: @scratch[..head_size], tail: @scratch[head_size..saved_size] }
+  held = Job { ..job, head: scratch[..head_size], tail: scratch[head_size..saved_size] }
   held.erase(edit activity, rewrite.kind, rewrite.block, on_turn)
   rewrite.put_back(edit activity, held, on_turn)
   @at_risk = none
@@ -415,7 +433,7 @@ fn Rewrite.verify_neighbors(self, edit activity: Activity, held: Job, on_turn: f
   commands.check_chip_answers()
 }
 
-pub fn Workspace.needs_recovery(self) -> Bool { @at_risk is not none }
+pub fn Workspace.needs_recovery(self) -> Bool { @rewriter.at_risk is not none }
 
 // This keeps whatever earlier tries got done, so that enough of them get past a slow chip, even
 // if it's worn too.
@@ -427,15 +445,15 @@ pub fn Workspace.recover(edit self, edit activity: Activity, chip: Parameters) {
       and (old self).erases_for_a_neighbor(chip, command, sent)
   }
 
-  claim @at_risk is none or (fails and @at_risk == old @at_risk)
+  claim @rewriter.at_risk is none or (fails and @rewriter.at_risk == old @rewriter.at_risk)
   claim @view(activity.witness).keeps((old self).view(old activity.witness))
 
-  rewrite = @at_risk else return
+  rewrite = @rewriter.at_risk else return
   activity.finish()
   head = @scratch[..rewrite.head_size()]
   tail = @scratch[rewrite.head_size()..rewrite.saved_size()]
   held = Job { chip, address: rewrite.start, data: [], head, tail }
-  var reached = @progress
+  var reached = @rewriter.progress
   {
     should_erase = not reached.has_erased
       and (held.compare(edit activity, rewrite.block, head, _ => {}) is :set_bits
@@ -444,7 +462,7 @@ pub fn Workspace.recover(edit self, edit activity: Activity, chip: Parameters) {
       commands.enable_writes()
 
       // This undoes the programs of earlier tries, however this one ends.
-      @progress = Progress {}
+      @rewriter.progress = Progress {}
       reached = Progress { has_erased: true }
       held.erase(edit activity, rewrite.kind, rewrite.block, _ => {})
     }
@@ -455,9 +473,9 @@ pub fn Workspace.recover(edit self, edit activity: Activity, chip: Parameters) {
   } catch e {
     match e {
       // The chip was seen at work on the last command, and the next call waits for that.
-      :timed_out => @progress = reached
+      :timed_out => @rewriter.progress = reached
       // All has been tried, so the next recovery starts over, in case the fault has gone.
-      :mismatch(_) => @progress = Progress {}
+      :mismatch(_) => @rewriter.progress = Progress {}
       // The last commands may never have reached the chip.
       else => {}
     }
@@ -465,7 +483,7 @@ pub fn Workspace.recover(edit self, edit activity: Activity, chip: Parameters) {
     fail e
   }
 
-  @at_risk = none
+  @rewriter.at_risk = none
 }
 
 // Programs the pages of `bytes` that aren't right, from `resume_at` on. That moves past each page
@@ -493,11 +511,11 @@ fn Progress.program_rest(edit self, edit activity: Activity, held: Job, address:
   }
 }
 
-pub fn Workspace.abandon_recovery(edit self) { @at_risk = none }
+pub fn Workspace.abandon_recovery(edit self) { @rewriter.at_risk = none }
 
 // Corrects bytes that were read from `address` on, if any are neighbors that haven't been put back.
 pub fn Workspace.overlay_neighbors(self, address: Int, edit out: [u8]) {
-  rewrite = @at_risk else return
+  rewrite = @rewriter.at_risk else return
   overlay(address, edit out, rewrite.block, @scratch[..rewrite.head_size()])
   overlay(address, edit out, rewrite.end, @scratch[rewrite.head_size()..rewrite.saved_size()])
 }

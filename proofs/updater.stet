@@ -5,7 +5,7 @@ part of updater
 
 // Says that any block that's at risk is one of the chip's, among the sectors that the job touches.
 spec fn Workspace.risks_only(self, job: Job) -> Bool {
-  @at_risk is none or (@suits(job.chip) and @block_at_risk().is_inside(touched(job)))
+  @rewriter.at_risk is none or (@suits(job.chip) and @block_at_risk().is_inside(touched(job)))
 }
 
 spec fn touched(job: Job) -> Span { sectors_of(job.chip, job.address, job.data.size) }
