@@ -10,7 +10,7 @@ import ./job { Job }
 import ./problem
 import ./reader { check_range }
 import ./transfers { erases_for_a_reason, is_signal, sectors_of, stays_in_page, stays_inside }
-import ./updater { Workspace }
+import ./updater { Stream, Workspace }
 import ./witness { Witness }
 
 pub type Reader = reader.Reader
@@ -34,7 +34,12 @@ pub data Options {
 }
 
 // It's unique because a copy wouldn't know what the original had told the chip to do.
-pub unique type Driver { pub readonly chip: Parameters, activity: Activity, workspace: Workspace }
+pub unique type Driver {
+  pub readonly chip: Parameters,
+  activity: Activity,
+  workspace: Workspace,
+  stream: Stream,
+}
   claim @workspace.suits(@chip)
 
 // What's known of any one byte. That's its value on the chip, unless the driver has the only copy.
@@ -61,7 +66,12 @@ pub fn probe(options: Options = Options {}) -> Driver fails Problem uses board.B
   finish_earlier_work(options)
   chip = updater.fit_to_memory(read_parameters(), options.max_memory)
   workspace = Workspace.new(chip)
-  Driver { chip, activity: Activity.new(options.poll_interval), workspace }
+  Driver {
+    chip,
+    activity: Activity.new(options.poll_interval),
+    workspace,
+    stream: Stream.new(0, 0),
+  }
 }
 
 // Fills `out` with the bytes from `address` on.
@@ -127,12 +137,44 @@ pub fn Driver.update_with_reads(edit self, address: Int, data: [u8], on_turn: fn
 
   check_range(@chip, address, data.size)
   if @needs_recovery() { fail Problem.needs_recovery }
+  if @has_open_stream() { fail Problem.update_in_stream }
   @activity.finish()
   @workspace.run(edit @activity, Job { chip: @chip, address, data }, on_turn)
 }
 
-// Returns whether an update failed while the driver had the only copy of some neighbors. Reads
-// still give their values, but updates are refused until `recover` or `abandon_recovery`.
+// Opens a stream for the `size` bytes from `address` on, which are then given to `write_piece` in
+// order. It closes once the last of them is written and verified.
+pub fn Driver.open_stream(edit self, address: Int, size: Int) fails Problem uses board.Board {
+  range_size = Size.of(size) else fail Problem.out_of_range
+  check_range(@chip, address, range_size)
+  if @needs_recovery() { fail Problem.needs_recovery }
+  if @has_open_stream() { fail Problem.second_stream }
+
+  // Work that a failure left running would change bytes outside the range.
+  @activity.finish()
+  @stream = Stream.new(address, range_size)
+}
+
+// Takes the stream's next bytes. It writes and verifies each sector whose part of the range they
+// complete, and holds back the rest. A failure on the chip or the bus closes the stream.
+pub fn Driver.write_piece(edit self, piece: [u8]) fails Problem uses board.Board {
+  if not @has_open_stream() { fail Problem.no_stream }
+  if piece.size > @stream.end - @stream.given { fail Problem.out_of_range }
+  @workspace.write_piece(edit @activity, @chip, edit @stream, piece, _ => {})
+}
+
+pub fn Driver.has_open_stream(self) -> Bool { @stream.is_open() }
+
+// Returns how many bytes from the start of the latest stream are written and verified, even if it
+// has closed. A new stream for the rest carries on from there.
+pub fn Driver.bytes_streamed(self) -> Int { @stream.written - @stream.start }
+
+// Closes any open stream, and drops the bytes that it holds back.
+pub fn Driver.abandon_stream(edit self) { @stream.close() }
+
+// Returns whether an update or a piece failed while the driver had the only copy of some neighbors.
+// Reads still give their values, but updates and streams are refused until `recover` or
+// `abandon_recovery`.
 pub fn Driver.needs_recovery(self) -> Bool { @workspace.needs_recovery() }
 
 // Puts back any neighbors that a failed update left erased. It can be tried again if it fails.

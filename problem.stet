@@ -10,6 +10,9 @@ pub type Problem =
   | mismatch(Int)
   | needs_memory(Int)
   | needs_recovery
+  | update_in_stream
+  | second_stream
+  | no_stream
 
 pub Problem is Shown {
   fn text(self) -> Text {
@@ -17,12 +20,15 @@ pub Problem is Shown {
       :bus_error => "a transfer on the flash chip's bus failed"
       :no_answer => "no flash chip answers, or its status makes no sense"
       :bad_table(flaw) => "the flash chip's parameter table was refused, as {flaw.description}"
-      :out_of_range => "the range isn't inside the flash chip"
+      :out_of_range => "the range isn't inside the flash chip, or the piece isn't inside its stream"
       :timed_out => "the flash chip stayed busy for too long"
       :write_protected => "the flash chip is write-protected"
       :mismatch(address) => "the flash chip's byte at 0x{address.hex(6)} read back wrong"
       :needs_memory(bytes) => "the flash chip needs {bytes} bytes, which is more than max_memory"
       :needs_recovery => "an update failed with its neighbors erased, and they aren't back yet"
+      :update_in_stream => "an update can't be made while a stream is open"
+      :second_stream => "another stream is still open"
+      :no_stream => "a piece was given with no stream open"
     }
   }
 }

@@ -1,7 +1,7 @@
 // Carries out an update. For each of the chip's largest blocks, it surveys the sectors that the
 // range touches, has their erases planned, and follows the plan.
 
-part proofs/updater
+part stream, proofs/updater
 
 import ./activity { Activity }
 import ./board { Board }

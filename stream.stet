@@ -1,0 +1,103 @@
+// Writes a range whose bytes arrive in pieces. They're gathered in the scratch memory a sector at a
+// time, so what's sent to the chip can't depend on where the pieces end.
+
+part of updater
+
+// The latest stream. Its bytes are on the chip up to `written`, and held back from there up to
+// `given`. Closing it cuts the range short at `written`.
+pub type Stream {
+  pub readonly start: Int,
+  pub readonly written: Int,
+  pub readonly given: Int,
+  pub readonly end: Int,
+}
+
+pub fn Stream.new(address: Int, size: Size) -> Stream {
+  Stream { start: address, written: address, given: address, end: address + size }
+}
+
+pub fn Stream.is_open(self) -> Bool { @written < @end }
+
+pub fn Stream.close(edit self) { (@given, @end) = (@written, @written) }
+
+// Returns where the range ends in the sector that's being gathered.
+fn Stream.part_end(self, chip: Parameters) -> Int {
+  next_boundary(@written, chip.sector_size, @end)
+}
+
+// Returns how many neighbors that sector has. Its new bytes come after that many in the scratch
+// memory, which leaves just enough room to save them.
+fn Stream.neighbors(self, chip: Parameters) -> Int {
+  chip.sector_size - (@part_end(chip) - @written)
+}
+
+// Takes the stream's next bytes, and writes each sector that they complete.
+pub fn Workspace.write_piece(
+  edit self,
+  edit activity: Activity,
+  chip: Parameters,
+  edit stream: Stream,
+  piece: [u8],
+  on_turn: fn(edit Reader),
+) {
+  var taken = 0
+  while taken < piece.size {
+    stop = stream.part_end(chip)
+    size = min(stop - stream.given, piece.size - taken)
+    at = stream.neighbors(chip) + stream.given - stream.written
+    @scratch[at..at + size].copy_from(piece[taken..taken + size])
+    taken += size
+    stream.given += size
+    if stream.given < stop { return }
+
+    @write_sector(edit activity, chip, stream, on_turn) catch e {
+      stream.close()
+      fail e
+    }
+
+    stream.written = stop
+  }
+}
+
+// Writes and verifies the sector that has been gathered.
+fn Workspace.write_sector(
+  edit self,
+  edit activity: Activity,
+  chip: Parameters,
+  stream: Stream,
+  on_turn: fn(edit Reader),
+) {
+  neighbors = stream.neighbors(chip)
+  job = Job { chip, address: stream.written, data: @scratch[neighbors..] }
+  sector = survey_sector(edit activity, job, job.address, job.end(), on_turn)
+  if sector.needs_erase {
+    @rewriter.rewrite_sector(
+      edit activity,
+      chip,
+      stream,
+      edit @scratch[..neighbors],
+      @scratch[neighbors..],
+      on_turn,
+    )
+  } else if sector.is_changed {
+    job.write(edit activity, job.address, job.data, on_turn, may_match: sector.extra_programs > 0)
+  }
+
+  commands.check_chip_answers()
+}
+
+// Erases that sector alone. `room` and `data` are the two parts of the scratch memory, which can
+// only be lent together as separate arguments.
+fn Rewriter.rewrite_sector(
+  edit self,
+  edit activity: Activity,
+  chip: Parameters,
+  stream: Stream,
+  edit room: [u8],
+  data: [u8],
+  on_turn: fn(edit Reader),
+) {
+  job = Job { chip, address: stream.written, data }
+  block = job.address - job.address % chip.sector_size
+  @rewrite(edit activity, job, chip.erases[0], block, edit room, on_turn)
+}

@@ -1,0 +1,119 @@
+// Streams on the usual chip. "The block" is the 64 KiB at 0x10000, and "the image" fills it with
+// A5.
+
+import flash { Driver, Options }
+import flash/board { Board }
+import flash/simulator { Block, Chip }
+
+with Board = Chip.new()
+
+pub const block = 0x1_0000
+pub const block_size = 65_536
+
+pub fn a5(size: Size) -> List<u8> { List.filled(size, u8(0xa5)) }
+
+// Returns a driver with a stream open for the image.
+pub fn open_image(options: Options = Options {}) -> Driver {
+  var driver = flash.probe(options)
+  driver.open_stream(block, block_size)
+  driver
+}
+
+fn fill_block(byte: u8) { Board.memory[block..][..block_size].fill(byte) }
+
+fn write_image(piece_size: Size = 1000, options: Options = Options {}) {
+  var driver = open_image(options)
+  image = a5(block_size)
+  for piece in image.chunks(piece_size) { driver.write_piece(piece) }
+  expect driver.bytes_streamed() == block_size and not driver.has_open_stream()
+  expect Board.memory[block..][..block_size] == image
+}
+
+// Returns `count` blocks in a row.
+fn blocks(address: Int, size: Int, count: Size = 1) -> List<Block> {
+  List.filled_by(count, index => Block { address: address + index * size, size })
+}
+
+test "an image that sets no bit erases nothing, and programs only what differs" {
+  (byte, programs) = each((0xff, 256), (0xa5, 0))
+  fill_block(u8(byte))
+  write_image()
+  expect Board.erased == [] and Board.programs == programs
+}
+
+test "only the sectors that need a bit set are erased" {
+  Board.memory[block..][..8192].fill(0)
+  write_image()
+  expect Board.erased == blocks(block, 4096, 2) and Board.programs == 256
+}
+
+test "the count moves a sector at a time, and the neighbors are on the chip after every piece" {
+  Board.memory.fill(0x5a)
+  var driver = flash.probe(), given = 0
+  driver.open_stream(0xff80, 131_072)
+  steps = [(127, 0), (128, 128), (4223, 128), (4224, 4224), (131_071, 127_104), (131_072, 131_072)]
+  for (total, count) in steps {
+    driver.write_piece(a5(total - given))
+    given = total
+    expect driver.bytes_streamed() == count and Board.memory[0xff80..][..count] == a5(count)
+    expect (Board.memory[..0xff80] + Board.memory[0x2_ff80..]).all(byte => byte == 0x5a)
+  }
+}
+
+test "opening, an empty piece and a piece that's held back send nothing" {
+  var driver = flash.probe()
+  transfers = Board.transfers
+  driver.open_stream(block, block_size)
+  driver.write_piece([])
+  driver.write_piece(a5(4095))
+  driver.write_piece([])
+  expect Board.transfers == transfers and driver.bytes_streamed() == 0
+}
+
+test "calls that are refused leave the stream as it was" {
+  fill_block(0)
+  var driver = open_image()
+  driver.write_piece(a5(5000))
+  transfers = Board.transfers
+  expect driver.update(0x8_0000, [1]) fails :update_in_stream
+  expect driver.open_stream(0x8_0000, 1) fails :second_stream
+  expect driver.write_piece(List.filled(60_537, u8(0))) fails :out_of_range
+  expect Board.transfers == transfers and driver.bytes_streamed() == 4096
+
+  driver.write_piece(a5(60_536))
+  expect Board.memory[block..][..block_size] == a5(block_size)
+  expect driver.write_piece([1]) fails :no_stream
+  expect driver.update(0x8_0000, [1]) succeeds
+  expect driver.bytes_streamed() == block_size
+}
+
+test "a stream outside the chip is refused" {
+  var driver = flash.probe()
+  (address, size) =
+    each((-1, 2), ((1 << 20) - 1, 2), (Int.max_value(), 2), (10, -1), (10, Int.max_value()))
+
+  expect driver.open_stream(address, size) fails :out_of_range
+  expect driver.write_piece([]) fails :no_stream
+}
+
+test "a stream of no bytes closes at once, and starts the count again" {
+  var driver = open_image()
+  driver.write_piece(a5(block_size))
+  driver.open_stream(each(0, 100, 1 << 20), 0)
+  expect not driver.has_open_stream() and driver.bytes_streamed() == 0
+}
+
+test "giving up sends nothing, drops what's held back and keeps the count" {
+  var driver = open_image()
+  driver.write_piece(a5(5000))
+  transfers = Board.transfers
+  for _ in 0..2 {
+    driver.abandon_stream()
+    expect Board.transfers == transfers and driver.bytes_streamed() == 4096
+  }
+
+  expect driver.write_piece([1]) fails :no_stream
+  driver.open_stream(block + 5000, 1)
+  driver.write_piece([1])
+  expect Board.memory[block + 4096..][..4096].count(byte => byte != 0xff) == 1
+}
