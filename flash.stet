@@ -8,7 +8,7 @@ import ./commands
 import ./parameters
 import ./job { Job }
 import ./problem
-import ./reader { check_range }
+import ./reader { check_range, overlay }
 import ./transfers { erases_for_a_reason, is_signal, sectors_of, stays_in_page, stays_inside }
 import ./updater { Stream, Workspace }
 import ./witness { Witness }
@@ -74,7 +74,8 @@ pub fn probe(options: Options = Options {}) -> Driver fails Problem uses board.B
   }
 }
 
-// Fills `out` with the bytes from `address` on.
+// Fills `out` with the bytes from `address` on. In an open stream's range, those are the bytes that
+// it has been given, and a read of any others is refused.
 pub fn Driver.read(edit self, address: Int, edit out: [u8]) fails Problem uses board.Board {
   // It gives each byte's value, even if the driver has the only copy, and changes none.
   claim @witness().keeps((old self).witness())
@@ -82,9 +83,13 @@ pub fn Driver.read(edit self, address: Int, edit out: [u8]) fails Problem uses b
   claim before Board.send(command, sent) { is_signal(command, sent) }
 
   check_range(@chip, address, out.size)
+  @stream.check_given(address, out.size)
   @activity.finish()
   if not out.is_empty() { @activity.read(@chip, address, edit out) }
   @workspace.overlay_neighbors(address, edit out)
+  if @has_open_stream() {
+    overlay(address, edit out, @stream.written, @workspace.held_back(@chip, @stream))
+  }
 }
 
 // Makes the chip hold `data` from `address` on, and leaves every other byte as it was.
@@ -158,9 +163,15 @@ pub fn Driver.open_stream(edit self, address: Int, size: Int) fails Problem uses
 // Takes the stream's next bytes. It writes and verifies each sector whose part of the range they
 // complete, and holds back the rest. A failure on the chip or the bus closes the stream.
 pub fn Driver.write_piece(edit self, piece: [u8]) fails Problem uses board.Board {
+  @write_piece_with_reads(piece, _ => {})
+}
+
+// Takes a piece as `write_piece` does, with turns for urgent reads as in `update_with_reads`.
+pub fn Driver.write_piece_with_reads(edit self, piece: [u8], on_turn: fn(edit Reader)) fails Problem
+    uses board.Board {
   if not @has_open_stream() { fail Problem.no_stream }
   if piece.size > @stream.end - @stream.given { fail Problem.out_of_range }
-  @workspace.write_piece(edit @activity, @chip, edit @stream, piece, _ => {})
+  @workspace.write_piece(edit @activity, @chip, edit @stream, piece, on_turn)
 }
 
 pub fn Driver.has_open_stream(self) -> Bool { @stream.is_open() }

@@ -20,6 +20,10 @@ pub data Job {
   // The neighbors just before and after the range, while their block is being rewritten.
   head: [u8] = [],
   tail: [u8] = [],
+  // A stream makes a job of each sector. After that sector come the rest of the current piece, and
+  // then this many bytes that haven't been given. A sector with a tail has neither.
+  later: [u8] = [],
+  awaited: Size = 0,
 }
 
 // What it takes to turn the bytes on the chip into the ones that are wanted.
@@ -29,7 +33,7 @@ pub fn Job.end(self) -> Int { @address + @data.size }
 
 // Returns the addresses whose bytes the job has in memory.
 pub spec fn Job.held(self) -> Span {
-  Span { start: @address - @head.size, end: @address + @data.size + @tail.size }
+  Span { start: @address - @head.size, end: @address + @data.size + @tail.size + @later.size }
 }
 
 // Returns the part of the data that belongs between two addresses.

@@ -13,6 +13,7 @@ pub type Problem =
   | update_in_stream
   | second_stream
   | no_stream
+  | not_given
 
 pub Problem is Shown {
   fn text(self) -> Text {
@@ -29,6 +30,7 @@ pub Problem is Shown {
       :update_in_stream => "an update can't be made while a stream is open"
       :second_stream => "another stream is still open"
       :no_stream => "a piece was given with no stream open"
+      :not_given => "a read takes in bytes that the stream hasn't been given yet"
     }
   }
 }

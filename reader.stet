@@ -1,4 +1,4 @@
-// Reading in the middle of an update.
+// Reading in the middle of an update, or of a stream's piece.
 
 pub module
 
@@ -29,14 +29,15 @@ internal fn take_turn(job: Job, edit activity: Activity, on_turn: fn(edit Reader
   activity.catch_up_with(reader.activity)
 }
 
-// Fills `out` with the bytes from `address` on, as they will be once the update has succeeded.
+// Fills `out` with the bytes from `address` on, as they will be once the update or the piece has
+// succeeded. In a stream, it refuses to read a byte of the range that hasn't been given.
 pub fn Reader.read(edit self, address: Int, edit out: [u8]) fails Problem uses board.Board {
   // Whatever the job has in memory comes from there, and the chip isn't asked for it.
   spec held = (old @job).held()
   claim if succeeds {
     every at in 0..out.size {
       if held.has(address + at) {
-        out[at] == (@job.head + @job.data + @job.tail)[address + at - held.start]
+        out[at] == (@job.head + @job.data + @job.tail + @job.later)[address + at - held.start]
       }
     }
   }
@@ -58,8 +59,16 @@ pub fn Reader.read(edit self, address: Int, edit out: [u8]) fails Problem uses b
 
   check_range(@job.chip, address, out.size)
 
-  // All that's being erased or programmed is in memory, so the chip is only asked for the rest.
-  (held_start, held_end) = (@job.address - @job.head.size, @job.end() + @job.tail.size)
+  // All that's being erased or programmed is in memory or hasn't been given, so the chip is only
+  // asked for the rest.
+  held_start = @job.address - @job.head.size
+  held_end = @job.end() + @job.tail.size + @job.later.size
+  if overlaps(address, out.size, held_end, held_end + @job.awaited) {
+    // This polls for the same reason as a read from memory does, below.
+    _ = @activity.poll()
+    fail Problem.not_given
+  }
+
   before = min(held_start - address, out.size)
   if before > 0 {
     @activity.read_urgently(@job.chip, address, edit out[..before])
@@ -76,10 +85,16 @@ pub fn Reader.read(edit self, address: Int, edit out: [u8]) fails Problem uses b
   overlay(address, edit out, held_start, @job.head)
   overlay(address, edit out, @job.address, @job.data)
   overlay(address, edit out, @job.end(), @job.tail)
+  overlay(address, edit out, held_end - @job.later.size, @job.later)
 }
 
 internal fn check_range(chip: Parameters, address: Int, size: Size) {
   if not 0 <= address <= chip.capacity - size { fail Problem.out_of_range }
+}
+
+// Returns whether any of the `size` bytes from `address` on is between `start` and `end`.
+internal fn overlaps(address: Int, size: Size, start: Int, end: Int) -> Bool {
+  max(address, start) < min(address + size, end)
 }
 
 // `out` stands for the bytes at `address`, and `held` for those at `held_address`. Copies the ones

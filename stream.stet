@@ -31,6 +31,21 @@ fn Stream.neighbors(self, chip: Parameters) -> Int {
   chip.sector_size - (@part_end(chip) - @written)
 }
 
+// Returns the job of writing that sector's `data`. `later` is the rest of the current piece.
+fn Stream.job(self, chip: Parameters, data: [u8], later: [u8]) -> Job {
+  Job { chip, address: @written, data, later, awaited: @end - @given - later.size }
+}
+
+// Refuses a read that takes in a byte of the range that hasn't been given.
+pub fn Stream.check_given(self, address: Int, size: Size) {
+  if overlaps(address, size, @given, @end) { fail Problem.not_given }
+}
+
+// Returns the bytes that the stream holds back.
+pub fn Workspace.held_back(self, chip: Parameters, stream: Stream) -> [u8] {
+  @scratch[stream.neighbors(chip)..][..stream.given - stream.written]
+}
+
 // Takes the stream's next bytes, and writes each sector that they complete.
 pub fn Workspace.write_piece(
   edit self,
@@ -50,7 +65,7 @@ pub fn Workspace.write_piece(
     stream.given += size
     if stream.given < stop { return }
 
-    @write_sector(edit activity, chip, stream, on_turn) catch e {
+    @write_sector(edit activity, chip, stream, piece[taken..], on_turn) catch e {
       stream.close()
       fail e
     }
@@ -65,10 +80,11 @@ fn Workspace.write_sector(
   edit activity: Activity,
   chip: Parameters,
   stream: Stream,
+  later: [u8],
   on_turn: fn(edit Reader),
 ) {
   neighbors = stream.neighbors(chip)
-  job = Job { chip, address: stream.written, data: @scratch[neighbors..] }
+  job = stream.job(chip, @scratch[neighbors..], later)
   sector = survey_sector(edit activity, job, job.address, job.end(), on_turn)
   if sector.needs_erase {
     @rewriter.rewrite_sector(
@@ -77,6 +93,7 @@ fn Workspace.write_sector(
       stream,
       edit @scratch[..neighbors],
       @scratch[neighbors..],
+      later,
       on_turn,
     )
   } else if sector.is_changed {
@@ -95,9 +112,10 @@ fn Rewriter.rewrite_sector(
   stream: Stream,
   edit room: [u8],
   data: [u8],
+  later: [u8],
   on_turn: fn(edit Reader),
 ) {
-  job = Job { chip, address: stream.written, data }
+  job = stream.job(chip, data, later)
   block = job.address - job.address % chip.sector_size
   @rewrite(edit activity, job, chip.erases[0], block, edit room, on_turn)
 }

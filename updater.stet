@@ -10,7 +10,7 @@ import ./job { Job, is_blank, next_boundary }
 import ./parameters { Erase, Parameters }
 import ./planner { Sector, Survey }
 import ./problem { Problem }
-import ./reader { Reader, overlay }
+import ./reader { Reader, overlaps, overlay }
 import ./transfers {
   Span, block_erased_by, erases_for_a_reason, erases_only, has_bit_to_set, sectors_of, stays_inside,
 }

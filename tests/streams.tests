@@ -3,7 +3,7 @@
 
 import flash { Driver, Options }
 import flash/board { Board }
-import flash/simulator { Block, Chip }
+import flash/simulator { Block, Chip, Glitch }
 
 with Board = Chip.new()
 
@@ -116,4 +116,58 @@ test "giving up sends nothing, drops what's held back and keeps the count" {
   driver.open_stream(block + 5000, 1)
   driver.write_piece([1])
   expect Board.memory[block + 4096..][..4096].count(byte => byte != 0xff) == 1
+}
+
+// Checks what reads give once the image's first 5,000 bytes have been given.
+fn check_reads(read_into: fn(Int, edit [u8]) fails flash.Problem) {
+  var out = List.filled(5001, u8(0))
+  expect read_into(block, edit out) fails :not_given
+  expect read_into(block + block_size - 1, edit out) fails :not_given
+  expect read_into(block + 6000, edit out[..0]) succeeds
+  expect read_into(block, edit out[..5000]) succeeds
+  expect out[..5000] == a5(5000)
+  expect read_into(0x2_0000, edit out) succeeds
+  expect out.all(byte => byte == 0xff)
+}
+
+test "reads give just the bytes that were given, in a turn during an erase and after the piece" {
+  fill_block(0)
+  var driver = open_image(), is_checked = false
+  driver.write_piece_with_reads(a5(5000), (edit reader) => {
+    if Board.erased.is_empty() or is_checked { return }
+    check_reads((address, edit out) => reader.read(address, edit out))
+    is_checked = true
+  })
+
+  expect Board.suspensions == 1 and driver.bytes_streamed() == 4096
+  check_reads((address, edit out) => driver.read(address, edit out))
+  expect driver.write_piece(a5(60_536)) succeeds
+}
+
+test "once I give up, a read gives what's on the chip" {
+  var driver = open_image(), out = [u8(0); 3]
+  driver.write_piece(a5(4097))
+  driver.abandon_stream()
+  driver.read(block + 4095, edit out)
+  expect out == [0xa5, 0xff, 0xff]
+}
+
+test "an erase finishes under endless refused reads, even after a read that failed" {
+  Board.memory[block] = 0
+  var driver = open_image(), out = [u8(0)]
+  driver.write_piece_with_reads(a5(4096), (edit reader) => {
+    if Board.erased.is_empty() or Board.suspensions > 0 { return }
+
+    // The status is read, and then the suspension fails on the bus and still arrives.
+    Board.pause(1000)
+    Board.glitch = Glitch { transfer: Board.transfers + 2, arrives: true }
+    expect reader.read(0, edit out) fails :bus_error
+    while Board.memory[block] != 0xff {
+      expect reader.read(block + 4096, edit out) fails :not_given
+      expect Board.now() < 50_000
+      Board.pause(100)
+    }
+  })
+
+  expect Board.suspensions == 1
 }
