@@ -86,7 +86,7 @@ fn Workspace.write_sector(
   neighbors = stream.neighbors(chip)
   job = stream.job(chip, @scratch[neighbors..], later)
   sector = survey_sector(edit activity, job, job.address, job.end(), on_turn)
-  if sector.needs_erase {
+  if sector.needs_erase and neighbors > 0 {
     @rewriter.rewrite_sector(
       edit activity,
       chip,
@@ -96,6 +96,11 @@ fn Workspace.write_sector(
       later,
       on_turn,
     )
+  } else if sector.needs_erase {
+    kind = guess_erase(edit activity, job, stream.end, edit @sectors, edit @plan, on_turn)
+    commands.enable_writes()
+    job.erase(edit activity, kind, job.address, on_turn)
+    job.write(edit activity, job.address, job.data, on_turn)
   } else if sector.is_changed {
     job.write(edit activity, job.address, job.data, on_turn, may_match: sector.extra_programs > 0)
   }
@@ -103,8 +108,8 @@ fn Workspace.write_sector(
   commands.check_chip_answers()
 }
 
-// Erases that sector alone. `room` and `data` are the two parts of the scratch memory, which can
-// only be lent together as separate arguments.
+// Erases a sector that has neighbors, alone. `room` and `data` are the two parts of the scratch
+// memory, which can only be lent together as separate arguments.
 fn Rewriter.rewrite_sector(
   edit self,
   edit activity: Activity,
@@ -118,4 +123,32 @@ fn Rewriter.rewrite_sector(
   job = stream.job(chip, data, later)
   block = job.address - job.address % chip.sector_size
   @rewrite(edit activity, job, chip.erases[0], block, edit room, on_turn)
+}
+
+// Chooses the erase for a job's sector, which needs one and has no neighbors. It supposes that each
+// later sector before `end` needs one too, unless it's blank.
+fn guess_erase(
+  edit activity: Activity,
+  job: Job,
+  end: Int,
+  edit sectors: [Sector],
+  edit plan: [Size],
+  on_turn: fn(edit Reader),
+) -> Erase {
+  // Blocks nest, so nothing past the largest one that could start here affects the choice.
+  (start, size) = (job.address, job.chip.sector_size)
+  largest = job.chip.erases.last_where(kind => start % kind.size == 0 and start + kind.size <= end)
+    else panic("any one sector can be erased")
+  count = largest.size / size
+
+  sectors[0] = Sector { needs_erase: true }
+  for index in 1..count {
+    is_unused = job.is_blank_at(edit activity, start + index * size, size, on_turn)
+    sectors[index] = Sector { needs_erase: not is_unused }
+  }
+
+  // The block is on its own boundary, so it's planned as if it came first in one of the largest.
+  survey = Survey { first: 0, sectors: sectors[..count], can_erase_all: true }
+  _ = planner.choose(job.chip, survey, edit plan[..count])
+  job.chip.erase_of(plan[0]) else panic("a plan erases each sector that needs it")
 }

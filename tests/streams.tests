@@ -41,10 +41,39 @@ test "an image that sets no bit erases nothing, and programs only what differs" 
   expect Board.erased == [] and Board.programs == programs
 }
 
-test "only the sectors that need a bit set are erased" {
-  Board.memory[block..][..8192].fill(0)
+test "the image takes one erase, however it's cut" {
+  fill_block(0)
+  write_image(each(1, 20, 1000, 4096, 65_536))
+  expect Board.erased == blocks(block, 65_536) and Board.programs == 256
+}
+
+test "a stream only uses the erases whose plans fit in memory" {
+  (max_memory, size, count) = each((4224, 32_768, 2), (4112, 4096, 16))
+  fill_block(0)
+  write_image(each(1, 20, 1000, 4096, 65_536), Options { max_memory })
+  expect Board.erased == blocks(block, size, count) and Board.programs == 256
+}
+
+test "blank sectors don't count toward a larger erase" {
+  (used, size, count) = each((8192, 4096, 2), (12_288, 32_768, 1))
+  Board.memory[block..][..used].fill(0)
   write_image()
-  expect Board.erased == blocks(block, 4096, 2) and Board.programs == 256
+  expect Board.erased == blocks(block, size, count) and Board.programs == 256
+}
+
+test "no erase goes back over a sector that's done" {
+  fill_block(0)
+  Board.memory[block..][..4096].fill(0xa5)
+  write_image()
+  expect Board.erased == blocks(0x1_1000, 4096, 7) + blocks(0x1_8000, 32_768)
+  expect Board.programs == 240
+}
+
+test "later sectors that aren't blank are supposed to need an erase" {
+  fill_block(0xa5)
+  Board.memory[block] = 0
+  write_image()
+  expect Board.erased == blocks(block, 65_536) and Board.programs == 256
 }
 
 test "the count moves a sector at a time, and the neighbors are on the chip after every piece" {
@@ -58,6 +87,9 @@ test "the count moves a sector at a time, and the neighbors are on the chip afte
     expect driver.bytes_streamed() == count and Board.memory[0xff80..][..count] == a5(count)
     expect (Board.memory[..0xff80] + Board.memory[0x2_ff80..]).all(byte => byte == 0x5a)
   }
+
+  large = blocks(0x1_0000, 65_536) + blocks(0x2_0000, 32_768)
+  expect Board.erased == blocks(0xf000, 4096) + large + blocks(0x2_8000, 4096, 8)
 }
 
 test "opening, an empty piece and a piece that's held back send nothing" {
@@ -118,6 +150,20 @@ test "giving up sends nothing, drops what's held back and keeps the count" {
   expect Board.memory[block + 4096..][..4096].count(byte => byte != 0xff) == 1
 }
 
+test "a stream that resumes after I give up doesn't erase again" {
+  fill_block(0)
+  var driver = open_image()
+  driver.write_piece(a5(5000))
+  driver.abandon_stream()
+  expect driver.bytes_streamed() == 4096 and not driver.needs_recovery()
+
+  (erases, programs) = (Board.erased.size, Board.programs)
+  driver.open_stream(0x1_1000, 61_440)
+  driver.write_piece(a5(61_440))
+  expect Board.erased.size == erases and Board.programs == programs + 240
+  expect Board.memory[block..][..block_size] == a5(block_size)
+}
+
 // Checks what reads give once the image's first 5,000 bytes have been given.
 fn check_reads(read_into: fn(Int, edit [u8]) fails flash.Problem) {
   var out = List.filled(5001, u8(0))
@@ -159,12 +205,13 @@ test "an erase finishes under endless refused reads, even after a read that fail
     if Board.erased.is_empty() or Board.suspensions > 0 { return }
 
     // The status is read, and then the suspension fails on the bus and still arrives.
+    started = Board.now()
     Board.pause(1000)
     Board.glitch = Glitch { transfer: Board.transfers + 2, arrives: true }
     expect reader.read(0, edit out) fails :bus_error
     while Board.memory[block] != 0xff {
       expect reader.read(block + 4096, edit out) fails :not_given
-      expect Board.now() < 50_000
+      expect Board.now() - started < 46_000
       Board.pause(100)
     }
   })
