@@ -77,3 +77,16 @@ pub fn any_address(edit rng: Rng, capacity: Int) -> Int {
 pub fn Update.applied_to(self, memory: [u8]) -> List<u8> {
   concat([memory[..@address], @data, memory[@address + @data.size..]])
 }
+
+// Cuts data into pieces, which may be empty, tiny or many sectors long. The last isn't empty.
+pub fn any_pieces(edit rng: Rng, data: [u8]) -> List<List<u8>> {
+  var pieces = List<List<u8>>(), at = 0
+  limit = 2 << rng.below(10)
+  while at < data.size {
+    size = min(rng.below(limit), data.size - at)
+    pieces.push(copy data[at..at + size])
+    at += size
+  }
+
+  pieces
+}
