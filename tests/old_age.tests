@@ -8,13 +8,18 @@ import ./faults { BreakingBus }
 import ./worlds { Update, any_chip, any_update }
 
 // The bits of `mask` in this byte stay as they are in `value`.
-data StuckBits { address: Int, mask: u8, value: u8 }
+pub data StuckBits { address: Int, mask: u8, value: u8 }
 
 // A chip whose programs and erases each have their own slowdown. Its bits are stuck from its first
 // erase on.
-type OldChip { chip: Chip, erase_slowdown: Size, program_slowdown: Size, stuck: List<StuckBits> }
+pub data OldChip {
+  chip: Chip,
+  erase_slowdown: Size,
+  program_slowdown: Size,
+  stuck: List<StuckBits>,
+}
 
-OldChip is Board {
+pub OldChip is Board {
   fn send(edit self, command: [u8], data: [u8]) {
     @chip.slowdown = if command[0] == 0x02 { @program_slowdown } else { @erase_slowdown }
     with Board = edit @chip { Board.send(command, data) }

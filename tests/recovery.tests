@@ -6,14 +6,14 @@ import ./worlds { Update, any_chip, any_update }
 
 with Board = Chip.new(Model { capacity: 1 << 16 })
 
-fn read_at(edit driver: Driver, address: Int, size: Size) -> List<u8> {
+pub fn read_at(edit driver: Driver, address: Int, size: Size) -> List<u8> {
   var out = List.filled(size, u8(0))
   driver.read(address, edit out)
   out
 }
 
 // Has one of the next few hundred transfers fail, and one of the first few more often.
-fn plan_glitch(edit rng: random.Rng) {
+pub fn plan_glitch(edit rng: random.Rng) {
   delay = 1 + rng.below(1 << rng.below(11))
   Board.glitch = Glitch { transfer: Board.transfers + delay, arrives: rng.chance(0.5) }
 }
