@@ -8,8 +8,8 @@ import ./commands
 import ./parameters
 import ./job { Job }
 import ./problem
-import ./reader { check_range, overlay }
-import ./transfers { erases_for_a_reason, is_signal, sectors_of, stays_in_page, stays_inside }
+import ./reader { check_range }
+import ./transfers { Span, erases_for_a_reason, is_signal, sectors_of, stays_in_page, stays_inside }
 import ./updater { Stream, Workspace }
 import ./witness { Witness }
 
@@ -41,9 +41,21 @@ pub unique type Driver {
   stream: Stream,
 }
   claim @workspace.suits(@chip)
+  claim @workspace.can_hold_back(@chip, @stream)
+  // Between an open stream's calls, the chip has no work left and the driver has no neighbors.
+  claim if @stream.is_open() { @activity.is_idle() and not @workspace.needs_recovery() }
 
 // What's known of any one byte. That's its value on the chip, unless the driver has the only copy.
 spec fn Driver.witness(self) -> Witness { @workspace.view(@activity.witness) }
+
+spec fn Driver.held_back(self) -> [u8] { @workspace.held_back(@chip, @stream) }
+
+// What a read should give for that byte, which differs only if a stream is holding it back.
+spec fn Driver.witness_for_reads(self) -> Witness {
+  @witness()
+    .after_writing(Span { start: @stream.written, end: @stream.given })
+    .after_reading(@stream.written, @held_back())
+}
 
 // Asks the chip to describe itself, and returns a driver for it.
 pub fn probe(options: Options = Options {}) -> Driver fails Problem uses board.Board {
@@ -79,17 +91,19 @@ pub fn probe(options: Options = Options {}) -> Driver fails Problem uses board.B
 pub fn Driver.read(edit self, address: Int, edit out: [u8]) fails Problem uses board.Board {
   // It gives each byte's value, even if the driver has the only copy, and changes none.
   claim @witness().keeps((old self).witness())
-  claim if succeeds and @witness().byte is not :unknown { @witness().shows(address, out) }
+  claim if succeeds and @witness().byte is not :unknown { @witness_for_reads().shows(address, out) }
   claim before Board.send(command, sent) { is_signal(command, sent) }
+
+  // It never reads a byte that a stream hasn't been given, and the stream goes on.
+  claim if any at in address..address + out.size { @stream.given <= at < @stream.end } { fails }
+  claim @stream == old @stream and @held_back() == (old self).held_back()
 
   check_range(@chip, address, out.size)
   @stream.check_given(address, out.size)
   @activity.finish()
   if not out.is_empty() { @activity.read(@chip, address, edit out) }
   @workspace.overlay_neighbors(address, edit out)
-  if @has_open_stream() {
-    overlay(address, edit out, @stream.written, @workspace.held_back(@chip, @stream))
-  }
+  @workspace.overlay_held_back(@chip, @stream, address, edit out)
 }
 
 // Makes the chip hold `data` from `address` on, and leaves every other byte as it was.
@@ -140,6 +154,9 @@ pub fn Driver.update_with_reads(edit self, address: Int, data: [u8], on_turn: fn
     erases_for_a_reason(old @chip, command, sent, address, data)
   } except [on_turn]
 
+  // It can't disturb an open stream.
+  claim if old @stream.is_open() { fails and identical(self, old self) }
+
   check_range(@chip, address, data.size)
   if @needs_recovery() { fail Problem.needs_recovery }
   if @has_open_stream() { fail Problem.update_in_stream }
@@ -150,6 +167,14 @@ pub fn Driver.update_with_reads(edit self, address: Int, data: [u8], on_turn: fn
 // Opens a stream for the `size` bytes from `address` on, which are then given to `write_piece` in
 // order. It closes once the last of them is written and verified.
 pub fn Driver.open_stream(edit self, address: Int, size: Int) fails Problem uses board.Board {
+  claim before Board.send(command, sent) { is_signal(command, sent) }
+  claim @witness() == (old self).witness()
+  claim if old @stream.is_open() { fails and identical(self, old self) }
+  claim if fails { @stream == old @stream }
+  claim if succeeds {
+    @stream.start == @stream.given == address and @stream.end == address + size
+  }
+
   range_size = Size.of(size) else fail Problem.out_of_range
   check_range(@chip, address, range_size)
   if @needs_recovery() { fail Problem.needs_recovery }
@@ -163,12 +188,55 @@ pub fn Driver.open_stream(edit self, address: Int, size: Int) fails Problem uses
 // Takes the stream's next bytes. It writes and verifies each sector whose part of the range they
 // complete, and holds back the rest. A failure on the chip or the bus closes the stream.
 pub fn Driver.write_piece(edit self, piece: [u8]) fails Problem uses board.Board {
+  claim never uses Board.send except [Driver.write_piece_with_reads]
+
   @write_piece_with_reads(piece, _ => {})
 }
 
 // Takes a piece as `write_piece` does, with turns for urgent reads as in `update_with_reads`.
 pub fn Driver.write_piece_with_reads(edit self, piece: [u8], on_turn: fn(edit Reader)) fails Problem
     uses board.Board {
+  spec rest = (old @stream).rest()
+  spec bytes = (old self).held_back() + piece
+
+  // However it ends, the bytes that were counted and those outside the range keep their values.
+  claim @witness().keeps_outside((old self).witness(), rest.start, rest.end)
+
+  // The count only moves past bytes that were given and are right. Any others are held back.
+  claim @stream.start == old @stream.start and 0 <= @stream.written - rest.start <= bytes.size
+  claim @witness().shows(rest.start, bytes[..@stream.written - rest.start])
+  claim if succeeds {
+    @held_back() == bytes[@stream.written - rest.start..]
+      and @stream.end == rest.end
+      and not @needs_recovery()
+  }
+
+  // A piece that doesn't belong changes nothing, and any other failure closes the stream.
+  claim if not old @stream.is_open() or bytes.size > rest.end - rest.start {
+    fails and identical(self, old self)
+  } else {
+    succeeds or not @has_open_stream()
+  }
+
+  // Its commands keep the same rules as an update's.
+  claim never uses Board.send except [
+    Activity.start_program,
+    Activity.start_erase,
+    commands.signal,
+    on_turn,
+  ]
+
+  spec touched = sectors_of(old @chip, rest.start, rest.end - rest.start)
+  claim before Board.send(command, sent) {
+    stays_in_page(old @chip, command, sent)
+      and stays_inside(old @chip, command, sent, touched)
+      and erases_for_a_reason(old @chip, command, sent, rest.start, bytes)
+  } except [on_turn]
+
+  claim if @needs_recovery() and not (old self).needs_recovery() {
+    @workspace.block_at_risk().is_inside(touched)
+  }
+
   if not @has_open_stream() { fail Problem.no_stream }
   if piece.size > @stream.end - @stream.given { fail Problem.out_of_range }
   @workspace.write_piece(edit @activity, @chip, edit @stream, piece, on_turn)
@@ -181,7 +249,12 @@ pub fn Driver.has_open_stream(self) -> Bool { @stream.is_open() }
 pub fn Driver.bytes_streamed(self) -> Int { @stream.written - @stream.start }
 
 // Closes any open stream, and drops the bytes that it holds back.
-pub fn Driver.abandon_stream(edit self) { @stream.close() }
+pub fn Driver.abandon_stream(edit self) uses nothing {
+  claim not @has_open_stream() and @bytes_streamed() == (old self).bytes_streamed()
+  claim @witness() == (old self).witness()
+
+  @stream.close()
+}
 
 // Returns whether an update or a piece failed while the driver had the only copy of some neighbors.
 // Reads still give their values, but updates and streams are refused until `recover` or
@@ -191,6 +264,7 @@ pub fn Driver.needs_recovery(self) -> Bool { @workspace.needs_recovery() }
 // Puts back any neighbors that a failed update left erased. It can be tried again if it fails.
 pub fn Driver.recover(edit self) fails Problem uses board.Board {
   claim @witness().keeps((old self).witness()) and (fails or not @needs_recovery())
+  claim @stream == old @stream and @held_back() == (old self).held_back()
   claim never uses Board.send except [Activity.start_program, Activity.start_erase, commands.signal]
 
   claim before Board.send(command, sent) { stays_in_page(old @chip, command, sent) }

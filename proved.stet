@@ -27,6 +27,14 @@ pub fn use_every_call(edit driver: Driver, address: Int, data: [u8], edit out: [
       reader.read(address, edit out) catch _ {}
     })
 
+    driver.open_stream(address, data.size)
+    driver.write_piece(data)
+    driver.write_piece_with_reads(data, (edit reader) => {
+      reader.read(address, edit out) catch _ {}
+    })
+
+    _ = driver.bytes_streamed()
+    driver.abandon_stream()
     driver.recover()
   }
 }
@@ -43,6 +51,19 @@ pub fn update_for_readers(edit driver: Driver, address: Int, data: [u8]) {
   }
 
   driver.update_with_reads(address, data, _ => {})
+}
+
+// A piece's job does too, apart from bytes that haven't been given, which a reader is refused.
+pub fn piece_for_readers(edit driver: Driver, piece: [u8]) {
+  claim before Job.erase(lent, _, kind, block) {
+    lent.held().start <= block and block + kind.size <= lent.held().end + lent.awaited
+  }
+
+  claim before Job.program(lent, _, start, bytes) {
+    bytes.size == 0 or Span { start, end: start + bytes.size }.is_inside(lent.held())
+  }
+
+  driver.write_piece_with_reads(piece, _ => {})
 }
 
 // The real time, of which the board's clock only shows the whole microseconds.

@@ -46,6 +46,15 @@ pub fn Reader.read(edit self, address: Int, edit out: [u8]) fails Problem uses b
     from + asked.size <= held.start or held.end <= from
   }
 
+  // Nor is it asked for bytes that a stream hasn't been given, which an erase may have taken in.
+  claim before commands.read_data(_, from, asked) {
+    max(from, held.end) >= min(from + asked.size, held.end + old @job.awaited)
+  }
+
+  claim if any at in address..address + out.size { held.end <= at < held.end + @job.awaited } {
+    fails
+  }
+
   // A read never programs or erases.
   claim before Board.send(command, sent) { is_signal(command, sent) }
 

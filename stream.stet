@@ -11,14 +11,20 @@ pub type Stream {
   pub readonly given: Int,
   pub readonly end: Int,
 }
+  claim 0 <= @start <= @written <= @given <= @end <= 1 << 32
 
 pub fn Stream.new(address: Int, size: Size) -> Stream {
+  proved require 0 <= address <= (1 << 32) - size
+
   Stream { start: address, written: address, given: address, end: address + size }
 }
 
 pub fn Stream.is_open(self) -> Bool { @written < @end }
 
 pub fn Stream.close(edit self) { (@given, @end) = (@written, @written) }
+
+// Returns the part of the range that isn't counted yet.
+pub spec fn Stream.rest(self) -> Span { Span { start: @written, end: @end } }
 
 // Returns where the range ends in the sector that's being gathered.
 fn Stream.part_end(self, chip: Parameters) -> Int {
@@ -41,9 +47,29 @@ pub fn Stream.check_given(self, address: Int, size: Size) {
   if overlaps(address, size, @given, @end) { fail Problem.not_given }
 }
 
+// Corrects bytes that were read from `address` on, if any are ones that the stream holds back.
+pub fn Workspace.overlay_held_back(
+  self,
+  chip: Parameters,
+  stream: Stream,
+  address: Int,
+  edit out: [u8],
+) {
+  if not stream.is_open() { return }
+  held = @scratch[stream.neighbors(chip)..][..stream.given - stream.written]
+  overlay(address, edit out, stream.written, held)
+}
+
 // Returns the bytes that the stream holds back.
-pub fn Workspace.held_back(self, chip: Parameters, stream: Stream) -> [u8] {
-  @scratch[stream.neighbors(chip)..][..stream.given - stream.written]
+pub spec fn Workspace.held_back(self, chip: Parameters, stream: Stream) -> [u8] {
+  at = stream.neighbors(chip)
+  @scratch.slice(at, at + stream.given - stream.written) else []
+}
+
+// Says that those are less than a sector's part of the range, and fit in the scratch memory.
+pub spec fn Workspace.can_hold_back(self, chip: Parameters, stream: Stream) -> Bool {
+  @scratch.size == chip.sector_size
+    and (stream.written == stream.end or stream.given < stream.part_end(chip))
 }
 
 // Takes the stream's next bytes, and writes each sector that they complete.
@@ -55,8 +81,42 @@ pub fn Workspace.write_piece(
   piece: [u8],
   on_turn: fn(edit Reader),
 ) {
+  proved require @can_hold_back(chip, stream) and piece.size <= stream.end - stream.given
+  proved require activity.is_idle() and @rewriter.at_risk is none
+
+  spec first = old stream.written
+  spec end = old stream.end
+  spec bytes = (old self).held_back(chip, old stream) + piece
+  spec sectors = sectors_of(chip, first, end - first)
+
+  claim before Board.send(command, sent) {
+    stays_inside(chip, command, sent, sectors)
+      and erases_for_a_reason(chip, command, sent, first, bytes)
+  } except [on_turn]
+
+  claim @can_hold_back(chip, stream) and stream.start == old stream.start
+  claim first <= stream.written <= first + bytes.size
+  claim @rewriter.at_risk is none
+    or (fails and @suits(chip) and @block_at_risk().is_inside(sectors))
+  claim @view(activity.witness).keeps_outside(old activity.witness, first, end)
+  claim @view(activity.witness).shows(first, bytes[..stream.written - first])
+  claim if fails { stream.written == stream.end }
+  claim if succeeds {
+    activity.is_idle()
+      and stream.end == end
+      and stream.given == first + bytes.size
+      and @held_back(chip, stream) == bytes[stream.written - first..]
+  }
+
   var taken = 0
   while taken < piece.size {
+    invariant 0 <= taken <= piece.size and stream.given == old stream.given + taken
+    invariant stream.start == old stream.start and first <= stream.written and stream.end == end
+    invariant @can_hold_back(chip, stream) and activity.is_idle() and @rewriter.at_risk is none
+    invariant @held_back(chip, stream) == bytes[stream.written - first..stream.given - first]
+    invariant activity.witness.keeps_outside(old activity.witness, first, end)
+    invariant activity.witness.shows(first, bytes[..stream.written - first])
+
     stop = stream.part_end(chip)
     size = min(stop - stream.given, piece.size - taken)
     at = stream.neighbors(chip) + stream.given - stream.written
@@ -65,6 +125,7 @@ pub fn Workspace.write_piece(
     stream.given += size
     if stream.given < stop { return }
 
+    prove @held_back(chip, stream) == bytes[stream.written - first..stop - first]
     @write_sector(edit activity, chip, stream, piece[taken..], on_turn) catch e {
       stream.close()
       fail e
@@ -83,8 +144,33 @@ fn Workspace.write_sector(
   later: [u8],
   on_turn: fn(edit Reader),
 ) {
+  proved require @scratch.size == chip.sector_size
+  proved require stream.written < stream.given == stream.part_end(chip)
+  proved require activity.is_idle() and @rewriter.at_risk is none
+
+  spec bytes = (old self).held_back(chip, stream)
+  spec sectors = sectors_of(chip, stream.written, stream.end - stream.written)
+
+  claim before Board.send(command, sent) {
+    stays_inside(chip, command, sent, sectors)
+      and erases_for_a_reason(chip, command, sent, stream.written, bytes)
+  } except [on_turn]
+
+  claim @scratch.size == chip.sector_size
+  claim @rewriter.at_risk is none
+    or (fails and @suits(chip) and @block_at_risk().is_inside(sectors))
+  claim @view(activity.witness).keeps_outside(old activity.witness, stream.written, stream.end)
+  claim if succeeds {
+    activity.is_idle() and activity.witness.shows(stream.written, bytes)
+  }
+
   neighbors = stream.neighbors(chip)
   job = stream.job(chip, @scratch[neighbors..], later)
+
+  // These facts about where the sector lies make the proof several times quicker.
+  proof first_sector_is_touched(chip, stream.written, stream.end)
+  prove job.data == bytes and job.address + job.data.size == stream.given
+
   sector = survey_sector(edit activity, job, job.address, job.end(), on_turn)
   if sector.needs_erase and neighbors > 0 {
     @rewriter.rewrite_sector(
@@ -120,6 +206,25 @@ fn Rewriter.rewrite_sector(
   later: [u8],
   on_turn: fn(edit Reader),
 ) {
+  proved require data.size > 0 and stream.written % chip.sector_size + data.size <= chip.sector_size
+  proved require activity.is_idle() and @at_risk is none
+
+  spec sector = sector_at(chip, stream.written)
+
+  claim before Board.send(command, sent) {
+    stays_inside(chip, command, sent, sector) and erases_only(chip, command, sent, sector)
+  } except [on_turn]
+
+  claim if @at_risk is some(left) {
+    fails and chip.can_erase(left.kind, left.block) and left.span() == sector
+  }
+
+  claim @view(room, activity.witness)
+    .keeps_outside(old activity.witness, stream.written, stream.written + data.size)
+  claim if succeeds {
+    activity.is_idle() and activity.witness.shows(stream.written, data)
+  }
+
   job = stream.job(chip, data, later)
   block = job.address - job.address % chip.sector_size
   @rewrite(edit activity, job, chip.erases[0], block, edit room, on_turn)
@@ -135,6 +240,14 @@ fn guess_erase(
   edit plan: [Size],
   on_turn: fn(edit Reader),
 ) -> Erase {
+  proved require job.address >= 0 and activity.is_idle()
+
+  claim activity.is_idle()
+  claim activity.witness.keeps(old activity.witness)
+  claim if succeeds {
+    job.chip.can_erase(result, job.address) and job.address + result.size <= end
+  }
+
   // Blocks nest, so nothing past the largest one that could start here affects the choice.
   (start, size) = (job.address, job.chip.sector_size)
   largest = job.chip.erases.last_where(kind => start % kind.size == 0 and start + kind.size <= end)
@@ -150,5 +263,11 @@ fn guess_erase(
   // The block is on its own boundary, so it's planned as if it came first in one of the largest.
   survey = Survey { first: 0, sectors: sectors[..count], can_erase_all: true }
   _ = planner.choose(job.chip, survey, edit plan[..count])
-  job.chip.erase_of(plan[0]) else panic("a plan erases each sector that needs it")
+  kind = job.chip.erase_of(plan[0]) else panic("a plan erases each sector that needs it")
+  prove plan[0] <= count
+  proof smaller_power_divides(largest.size, size)
+  proof smaller_power_divides(kind.size, size)
+  prove kind.size <= largest.size
+  proof smaller_block_is_aligned(start, largest.size, kind.size)
+  kind
 }

@@ -73,3 +73,26 @@ proof fn block_ends_with_a_sector(chip: Parameters, address: Int) {
 
   claim (address - address % largest + largest) % size == 0
 }
+
+proof fn smaller_block_is_aligned(address: Int, large: Int, small: Int) {
+  require 1 <= small <= large <= 1 << 32, large.is_power_of_two(), small.is_power_of_two()
+  require address >= 0, address % large == 0
+  claim address % small == 0
+
+  smaller_power_divides(large, small)
+  prove address == address / large * (large / small) * small
+}
+
+spec fn sector_at(chip: Parameters, address: Int) -> Span {
+  start = address - address % chip.sector_size
+  Span { start, end: start + chip.sector_size }
+}
+
+// The sectors that a range touches cover it, and begin with the one that its start is in.
+proof fn first_sector_is_touched(chip: Parameters, start: Int, end: Int) {
+  spec sectors = sectors_of(chip, start, end - start)
+
+  require 0 <= start < end
+
+  claim sector_at(chip, start).is_inside(sectors) and Span { start, end }.is_inside(sectors)
+}
