@@ -206,7 +206,6 @@ fn Workspace.update_block(
       prove every marked in index..index + span {
         if @sectors[marked].needs_erase { needs_erase(job, address, address + kind.size) }
       } by {
-        prove needs_erase(job, base + marked * size, base + marked * size + size)
         prove address <= base + marked * size and base + marked * size + size <= address + kind.size
       }
 

@@ -78,9 +78,6 @@ proof fn smaller_block_is_aligned(address: Int, large: Int, small: Int) {
   require 1 <= small <= large <= 1 << 32, large.is_power_of_two(), small.is_power_of_two()
   require address >= 0, address % large == 0
   claim address % small == 0
-
-  smaller_power_divides(large, small)
-  prove address == address / large * (large / small) * small
 }
 
 spec fn sector_at(chip: Parameters, address: Int) -> Span {
