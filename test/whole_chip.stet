@@ -1,5 +1,5 @@
-// Checks and times updates of a whole chip that's too large for three address bytes. It prints the
-// time on the simulated board, and the real time that the driver and the simulator took.
+// Checks and times updates and streams of a whole chip that's too large for three address bytes. It
+// prints the time on the simulated board, and the real time that the driver and the simulator took.
 
 import flash
 import random
@@ -17,11 +17,29 @@ fn main() {
   time("replace it all", edit chip, edit driver, second)
   time("change nothing", edit chip, edit driver, second)
   time("clear bits", edit chip, edit driver, second.map(byte => byte & 0x0f))
+  time("stream it in pieces of 1,000", edit chip, edit driver, first, piece_size: 1000)
+  time("stream it in one piece", edit chip, edit driver, second, piece_size: capacity)
+  time("stream the same, a byte at a time", edit chip, edit driver, second, piece_size: 1)
 }
 
-fn time(label: Str, edit chip: Chip, edit driver: flash.Driver, data: [u8]) {
+// Without a size of piece, this makes an update.
+fn time(
+  label: Str,
+  edit chip: Chip,
+  edit driver: flash.Driver,
+  data: [u8],
+  piece_size: Size? = none,
+) {
   (board_start, work_start, start) = (chip.micros(), chip.work_micros, Clock.monotonic())
-  with Board = edit chip { driver.update(0, data) }
+  with Board = edit chip {
+    if piece_size is some(size) {
+      driver.open_stream(0, data.size)
+      for piece in data.chunks(size) { driver.write_piece(piece) }
+    } else {
+      driver.update(0, data)
+    }
+  }
+
   real = (Clock.monotonic() - start).ms()
   if chip.memory != data { panic("the chip doesn't hold the data") }
 
