@@ -1,6 +1,6 @@
 # Notes
 ## Open questions
-There are none.
+- An empty piece does nothing, and a piece is refused if no stream is open. Which holds for an empty piece with no stream open? For now it's refused with `no_stream`.
 
 ## Rules that must always hold
 1. After a successful update, or a stream's last piece, the range holds my bytes, and every byte outside it has kept its value.
@@ -39,12 +39,11 @@ There are none.
 - A probe first lets the chip finish any work from before a reset, for up to `startup_wait`.
 
 ### Streams
-- A sector is written and verified by the piece that completes its part of the range, and only then counted. The rules above on split pages, stuck buses, turns and recoveries hold for a piece as for an update.
-- A sector that needs an erase is erased alone if the range covers only part of it, even if its neighbors are blank. Otherwise it gets the erase that starts there in the quickest mix for it and the later sectors wholly inside the range, supposing that each needs one unless it's blank. That counts typical erase times alone, and on a tie the smaller erases win.
-- A read gives every byte that I've given, even if it's held back or later in the current piece. One that takes in a byte that I haven't given is refused with `not_given`. In a turn it still polls the chip first, and can fail as a poll can.
-- A refused call, or a read that fails, leaves the stream and its count as they were. Any other failure of a piece closes the stream, and so does giving up. The range beyond the count may then hold anything.
-- While a stream is open, an update is refused with `update_in_stream`, and another stream with `second_stream`, even if they're empty. A bad range is reported first, and a negative size is one.
-- With no stream open, even an empty piece is refused with `no_stream`.
-- The count is 0 before the first stream, and starts again when one opens, even one of size 0.
+- The rules above on split pages, stuck buses, turns and recoveries hold for a piece as for an update.
+- A sector that needs an erase is erased alone if the range covers only part of it, even if its neighbors are blank. Otherwise the mix that decides its erase covers just it and the later sectors wholly inside the range. That counts typical erase times alone, and on a tie the smaller erases win.
+- A read in a turn that's refused with `not_given` still polls the chip first, and can fail as a poll can. A read of no bytes is never refused that way.
+- A refused call, or a read that fails, leaves the stream and its count as they were. So does an `open_stream` that fails while it waits for leftover work.
+- While a stream is open, even an empty update or stream is refused. A bad range is reported first, and a negative size is one.
+- The count is 0 before the first stream, and starts again when one opens, even one of size 0, which closes at once.
 - A piece that completes no sector sends nothing to the chip, and has no turns.
 - A sector that an earlier, larger erase left with a bit stuck at 0 is erased once more before the `mismatch`.

@@ -1,5 +1,5 @@
 # flash
-One driver for a family of serial flash chips. It reads a chip's own parameter table, updates any range of bytes with the quickest mix of erase sizes, and suspends long erases for urgent reads. The chips are invented. CHIP.md is their data sheet, and the package includes a simulated one.
+One driver for a family of serial flash chips. It reads a chip's own parameter table, updates any range of bytes with the quickest mix of erase sizes, and suspends long erases for urgent reads. It can also stream an image that arrives in pieces. The chips are invented. CHIP.md is their data sheet, and the package includes a simulated one.
 
 ## Using it
 Add the package with `stet add DIR hardware/flash`, where DIR is this folder.
@@ -37,7 +37,11 @@ fn main() {
 | `driver.update(address, data)` | Writes and verifies the range, and keeps every other byte. |
 | `driver.update_with_reads(address, data, on_turn)` | Does the same, and calls `on_turn` after each poll and each 256 bytes that it reads. |
 | `reader.read(address, edit out)` | In a turn, reads the chip as the update will leave it, suspending an erase if it has to. |
-| `driver.needs_recovery()` | Says whether a failed update left the driver with the only copy of some neighbors. Updates are refused until that's settled. |
+| `driver.open_stream(address, size)` | Opens a stream for a range whose bytes will arrive in pieces. It writes nothing. |
+| `driver.write_piece(piece)`, `driver.write_piece_with_reads(piece, on_turn)` | Takes the stream's next bytes, and writes and verifies each sector that they complete. |
+| `driver.bytes_streamed()` | Counts the bytes from the start of the latest stream that are written and verified. |
+| `driver.has_open_stream()`, `driver.abandon_stream()` | Says whether a stream is open, or gives it up. |
+| `driver.needs_recovery()` | Says whether a failed update or piece left the driver with the only copy of some neighbors. Updates and streams are refused until that's settled. |
 | `driver.recover()`, `driver.abandon_recovery()` | Puts those neighbors back, or gives them up. |
 
 Calls fail with a `flash.Problem` (problem.stet). For real hardware, provide the four operations of `Board` (board.stet): send, receive, read a clock and pause. demo/main.stet runs the same code on three different chips, and `stet build demo/main.stet -o tmp/demo` builds it.
@@ -51,16 +55,70 @@ Calls fail with a `flash.Problem` (problem.stet). For real hardware, provide the
 - After `mismatch`, stop and call `abandon_recovery`. Every neighbor that the chip can hold is on it, so only the worn bytes are lost. Another try may erase the block again, which helps if the fault has gone, but then you have to go on until a success or the next `mismatch`.
 - After any other failure, mend its cause and try again. That goes for a `mismatch` too, if the bus has stuck, which a new `probe` would show.
 
-**Memory.** A probe allocates one sector of scratch memory, and 16 bytes of plan for each sector of the largest block that it will erase, or 4,352 bytes for a usual chip. `max_memory` limits those, and leaves out the table, which is under 3 KB on the chip. Updates also use a 256-byte buffer on the stack.
+**Memory.** A probe allocates one sector of scratch memory, and 16 bytes of plan for each sector of the largest block that it will erase, or 4,352 bytes for a usual chip. `max_memory` limits those, and leaves out the table, which is under 3 KB on the chip. Updates and streams also use a 256-byte buffer on the stack. A stream holds its bytes back in the scratch memory.
 
 An erase size whose plan doesn't fit is left unused, and updates take the quickest mix of the rest. A probe only fails with `needs_memory` if not even the smallest erase fits. Its number is the least `max_memory` that would do, which is 4,112 for a usual chip.
 
-**Power cuts.** An update isn't atomic. A power cut can lose any of the sectors that the range touches, with the neighbors in them, but no other sector.
+**Power cuts.** An update isn't atomic. A power cut can lose any of the sectors that the range touches, with the neighbors in them, but no other sector. The same goes for the sectors that a stream has yet to finish, while one of its calls is running. Between its calls, a cut loses no counted byte and none outside the range.
 
 **Speed.** On the simulated board's 50 MHz bus, replacing all of a 16 MiB chip takes 91 s, of which 84 s is the chip's own work. The driver and the simulator together need about 40 ms of a desktop processor for it.
 
+## Streams
+Open a stream, and give it the bytes in order, in pieces of any size. You can reuse your buffer after each call. A sector's bytes are held back until its part of the range is complete, and the stream closes when the last is verified. Until then, updates are refused with `update_in_stream` and other streams with `second_stream`. A piece that would pass the end is refused whole with `out_of_range`, and one with no stream open with `no_stream`.
+
+**Reads.** Between pieces and in turns, a read gives all the bytes that you've given, and the old values outside the range. One that takes in a byte you haven't given is refused with `not_given`, and the stream goes on.
+
+**Stopping and resuming.** Giving up closes the stream, and so does a piece that fails on the chip or the bus, which may need a recovery as an update would. The range beyond `bytes_streamed()` may then hold anything, since an erase can run ahead of the data. To resume, open a new stream for the rest.
+
+**When a stream is slower.** A stream can't see its later bytes, so it guesses. When a sector needs an erase, it supposes that each later one does too unless it's blank, and makes the erase that starts at this sector in the quickest mix. That can be slower than one update of the whole image:
+- If the later sectors are nearly right already, or only need bits cleared, it may erase and program them for nothing. That's the costly case, as when a new image differs little from the old.
+- If a block's first sector needs no erase, it's done before the stream learns that the rest do, so they take smaller erases.
+- A sector at an end of the range that has neighbors is erased alone, where an update could take it into a larger erase.
+
+A stream also spends a little more time on the bus, since it reads ahead to guess, and reads each sector again when its bytes arrive. This program shows a good guess, and then the first two cases:
+
+```stet
+import hardware/flash
+import hardware/flash/board { Board }
+import hardware/flash/simulator { Chip }
+
+// Writes 64 KiB of A5 over a block that holds 00 from `start` to `end`, and A5 elsewhere.
+fn milliseconds(start: Int, end: Int, is_streamed: Bool) -> Int {
+  image = List.filled(65_536, u8(0xa5))
+  var chip = Chip.new()
+  chip.memory[..image.size].copy_from(image)
+  chip.memory[start..end].fill(0)
+  with Board = edit chip {
+    var driver = flash.probe()
+    if is_streamed {
+      driver.open_stream(0, image.size)
+      for piece in image.chunks(1024) {
+        driver.write_piece(piece) catch e {
+          driver.recover()  // A new stream can then resume after driver.bytes_streamed() bytes.
+          fail e
+        }
+      }
+    } else {
+      driver.update(0, image)
+    }
+  }
+
+  chip.micros() / 1000
+}
+
+fn compare(start: Int, end: Int) -> Text {
+  "stream {milliseconds(start, end, true)} ms, update {milliseconds(start, end, false)} ms"
+}
+
+fn main() {
+  Console.print("all differs: {compare(0, 65_536)}")  // all differs: stream 365 ms, update 355 ms
+  Console.print("one byte: {compare(0, 1)}")  // one byte: stream 365 ms, update 67 ms
+  Console.print("all but 4 KiB: {compare(4096, 65_536)}")  // all but 4 KiB: stream 632 ms, update 355 ms
+}
+```
+
 ## What's proved
-The claims are in flash.stet, unless another file is named. They read the bytes on the bus as CHIP.md does (transfers.stet), with the sizes and opcodes that the probe found. They leave out anything that your own `on_turn` sends to the board or allocates. None of them says that a read, an update or a recovery succeeds.
+The claims are in flash.stet, unless another file is named. They read the bytes on the bus as CHIP.md does (transfers.stet), with the sizes and opcodes that the probe found. They leave out anything that your own `on_turn` sends to the board or allocates. None of them says that a read, an update, a stream or a recovery succeeds.
 
 **Your bytes**
 - After a successful update, the range holds the data, and every other byte has kept its value. For a byte that was erased or programmed, that's because it was read back, so there the rule is checked on every update.
@@ -74,6 +132,15 @@ These follow any one byte through the reads and writes (witness.stet), and don't
 - An update erases a block only after it has read a byte of the range, inside that block, that needs a bit set. So a block that only needs bits cleared is never erased, though such a sector can be part of a larger block that is. A recovery only erases after it has read a neighbor that needs a bit set.
 - Given a survey of the sectors in a block, the planner erases every sector that needs it. No other plan that stays inside the survey and has room for its neighbors is quicker, by the chip's typical times (planner.stet). That the survey finds every bit to set and counts the programs rightly, and that the update does no more than the plan, are only tested.
 
+**Streams**
+
+These follow one byte in the same way, on the same assumptions.
+- However a piece ends, the bytes that were already counted and those outside the range are on the chip, or in the scratch memory for a recovery. Whenever a stream is open between calls, none awaits a recovery and the chip has no work left, so they're all on the chip itself.
+- The count only moves past bytes that you gave and that were read back right, so that's checked on every piece. After a piece succeeds, the other bytes that you gave are held back, and `driver.read` gives them. It fails for a byte that you haven't given. That the count moves as soon as a sector is complete is only tested.
+- A piece that would pass the end or has no stream changes nothing, and nor does an update or another stream while one is open. Any other failure of a piece closes the stream. Opening one never programs or erases, and giving up doesn't use the board or move the count.
+- A piece's programs and erases stay inside the sectors that the uncounted part of the range touches, and no program crosses a page boundary. It only erases a block after reading a byte there that needs a bit set for the data that you gave. Which erase it chooses is only tested.
+- A read in a turn never asks the chip for bytes that the piece is erasing or programming. That it gives the right bytes of a stream, and refuses just the rest, is only tested.
+
 **Urgent reads** (reader.stet, activity.stet, stopwatch.stet and proved.stet)
 - A read gives the range, and the neighbors of a block that's being rewritten, from memory. It never asks the chip for bytes that are being erased or programmed, or while the chip says that it's busy. That it gets the other bytes from the right place is only tested.
 - An erase is only suspended once the clock has shown a run longer than the chip's minimum, since it was started or last resumed. By that clock, it has also run for as long as all its pauses but the latest.
@@ -86,15 +153,17 @@ That an erase then finishes depends on the chip, and is only tested. That the up
 - No parameter table can make the parser panic. One that's accepted has a page that fits in a sector, and addresses that reach the whole chip. The erase opcodes that the driver keeps from it differ from each other and from the fixed commands (parameters.stet). That each field is taken from the right place is only tested.
 - Once a probe has read and accepted a table, it succeeds if the smallest erase fits in `max_memory`, and otherwise fails with the least that would do. Of the erases that the parser found, it keeps just those that fit.
 - The scratch memory and the plan fit in `max_memory`, counting 16 bytes for each sector of the plan. The compiler's layout isn't part of that proof.
-- After a probe, the driver's reads, updates and recoveries allocate nothing (proved.stet).
+- After a probe, the driver's reads, updates, streams and recoveries allocate nothing (proved.stet).
 
-## What's checked on every update
-Each page that's erased or programmed is read back and compared, and so are the saved neighbors before their block is erased. The chip has to answer after those reads, so a bus that has stuck can't pass for success. A program or an erase is reported if a poll finds it still running after the longest time in the table. `driver.read` and `reader.read` don't check the bytes that they get.
+## What's checked on every update and piece
+Each page that's erased or programmed is read back and compared, and so are the saved neighbors before their block is erased. The chip has to answer after those reads, and in a stream before each sector is counted, so a bus that has stuck can't pass for success. A program or an erase is reported if a poll finds it still running after the longest time in the table. `driver.read` and `reader.read` don't check the bytes that they get.
 
 ## What's only tested
 These are tested on the simulated chip, which panics at any command that the data sheet forbids, and spoils a block as soon as its erase starts. The random chips take their typical times, their longest or anything up to those, on buses of many speeds. Nothing has been run on hardware.
 - An update of a healthy chip succeeds without a panic, and its total work equals the quickest that a plain model finds, on random chips, ranges and limits on memory.
-- Reads in the middle of an update give the right bytes, and an erase finishes under endless reads in about twice its time.
+- A stream makes just the erases, and as many programs, as a plain model that never sees the pieces. So how an image is cut changes neither, and no sector is erased twice.
+- After a bus error or a timeout anywhere in a stream, a recovery and a new stream for the rest complete the image. A bus that sticks never moves the count past what's on the chip.
+- Reads in the middle of an update or a stream give the right bytes, and an erase finishes under endless reads in about twice its time.
 - A healthy chip isn't reported as too slow, and no run of an erase is cut short, even with bus errors and interrupts.
 - Damaged tables, bus errors, worn bytes and slow chips are reported, and so is a bus that sticks during an update. A recovery succeeds once the fault is gone, though a `mismatch` may come first if the block was both slow and worn.
 - A worn byte costs no other neighbor. After a timeout, the next call waits for the chip, and enough recoveries get past a chip that stays slow.
