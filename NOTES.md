@@ -1,6 +1,6 @@
 # Notes
 ## Open questions
-- An empty piece does nothing, and a piece is refused if no stream is open. Which holds for an empty piece with no stream open? For now it's refused with `no_stream`.
+- A piece that fails on the chip or the bus closes its stream, but a bad log entry mustn't cost the download. Which holds if a piece fails while it's still waiting for a failed update's program? For now the stream stays open, and has taken none of that piece, so I give it again.
 
 ## Rules that must always hold
 1. After a successful update, or a stream's last piece, the range holds my bytes, and every byte outside it has kept its value.
@@ -13,9 +13,11 @@
 8. A chip that keeps to the times in its table is never reported as too slow.
 9. A chip with a sound table is never refused for memory if its smallest erase fits, and the driver never takes more memory than I allow.
 10. A worn byte costs me no other neighbor, even on a block that has also grown slow.
-11. While a stream is open, whenever none of its calls is running, the counted bytes and every byte outside the range are on the chip itself.
+11. While a stream is open, whenever none of its calls is running, the counted bytes and every byte outside the range are on the chip itself. Only my own updates change those outside it.
 12. On a healthy chip, how I cut an image into pieces never changes the erases and programs, and no sector is erased twice.
 13. A stream takes no memory beyond the probe's, and allocates nothing.
+14. An update that I make while a stream is open never erases, and one that's refused writes nothing.
+15. However such an update ends, the stream stays open, and keeps its count and all the bytes that I've given it.
 
 ## Other rules
 - A chip whose parameter table is damaged or makes no sense is refused, even if the flaw is in an erase that would be left unused. There's no table of known chips to fall back on.
@@ -43,7 +45,14 @@
 - A sector that needs an erase is erased alone if the range covers only part of it, even if its neighbors are blank. Otherwise the mix that decides its erase covers just it and the later sectors wholly inside the range. That counts typical erase times alone, and on a tie the smaller erases win.
 - A read in a turn that's refused with `not_given` still polls the chip first, and can fail as a poll can. A read of no bytes is never refused that way.
 - A refused call, or a read that fails, leaves the stream and its count as they were. So does an `open_stream` that fails while it waits for leftover work.
-- While a stream is open, even an empty update or stream is refused. A bad range is reported first, and a negative size is one.
+- While a stream is open, even an empty stream is refused. A bad range is reported first, and a negative size is one.
+- An empty piece with no stream open is refused with `no_stream`.
 - The count is 0 before the first stream, and starts again when one opens, even one of size 0, which closes at once.
-- A piece that completes no sector sends nothing to the chip, and has no turns.
+- A piece that completes no sector sends nothing to the chip, and has no turns. Any other first waits for work that a failed update left running.
 - A sector that an earlier, larger erase left with a bit stuck at 0 is erased once more before the `mismatch`.
+
+### Updates while a stream is open
+- One is allowed if it takes in no byte of the stream's range, counted or not, and needs no bit set. An empty one is allowed anywhere on the chip. Any other is refused with `update_in_stream`, unless its range is bad.
+- An allowed one makes the same programs as with no stream open, and fails with the same problems, even on a stuck bus that makes it seem to need a bit set.
+- One that takes in the stream's range is refused without using the board. Any other has to read the chip first, so it can fail as a read can, and it has turns even if it's then refused. Reads in those give its data, as in an update that then fails.
+- In its turns, a read gives the bytes that the stream has been given, and is refused with `not_given` for the rest of that range.
