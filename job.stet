@@ -20,10 +20,12 @@ pub data Job {
   // The neighbors just before and after the range, while their block is being rewritten.
   head: [u8] = [],
   tail: [u8] = [],
-  // A stream makes a job of each sector. After that sector come the rest of the current piece, and
-  // then this many bytes that haven't been given. A sector with a tail has neither.
+  // A stream makes a job of each sector. After that sector comes the rest of the current piece,
+  // unless it has a tail.
   later: [u8] = [],
-  awaited: Size = 0,
+  // An open stream hasn't been given the bytes between these addresses.
+  given: Int = 0,
+  stream_end: Int = 0,
 }
 
 // What it takes to turn the bytes on the chip into the ones that are wanted.

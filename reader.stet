@@ -48,12 +48,10 @@ pub fn Reader.read(edit self, address: Int, edit out: [u8]) fails Problem uses b
 
   // Nor is it asked for bytes that a stream hasn't been given, which an erase may have taken in.
   claim before commands.read_data(_, from, asked) {
-    max(from, held.end) >= min(from + asked.size, held.end + old @job.awaited)
+    max(from, old @job.given) >= min(from + asked.size, old @job.stream_end)
   }
 
-  claim if any at in address..address + out.size { held.end <= at < held.end + @job.awaited } {
-    fails
-  }
+  claim if any at in address..address + out.size { @job.given <= at < @job.stream_end } { fails }
 
   // A read never programs or erases.
   claim before Board.send(command, sent) { is_signal(command, sent) }
@@ -67,17 +65,16 @@ pub fn Reader.read(edit self, address: Int, edit out: [u8]) fails Problem uses b
   }
 
   check_range(@job.chip, address, out.size)
-
-  // All that's being erased or programmed is in memory or hasn't been given, so the chip is only
-  // asked for the rest.
-  held_start = @job.address - @job.head.size
-  held_end = @job.end() + @job.tail.size + @job.later.size
-  if overlaps(address, out.size, held_end, held_end + @job.awaited) {
+  if overlaps(address, out.size, @job.given, @job.stream_end) {
     // This polls for the same reason as a read from memory does, below.
     _ = @activity.poll()
     fail Problem.not_given
   }
 
+  // All that's being erased or programmed is in memory or hasn't been given, so the chip is only
+  // asked for the rest.
+  held_start = @job.address - @job.head.size
+  held_end = @job.end() + @job.tail.size + @job.later.size
   before = min(held_start - address, out.size)
   if before > 0 {
     @activity.read_urgently(@job.chip, address, edit out[..before])

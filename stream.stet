@@ -39,7 +39,7 @@ fn Stream.neighbors(self, chip: Parameters) -> Int {
 
 // Returns the job of writing that sector's `data`. `later` is the rest of the current piece.
 fn Stream.job(self, chip: Parameters, data: [u8], later: [u8]) -> Job {
-  Job { chip, address: @written, data, later, awaited: @end - @given - later.size }
+  Job { chip, address: @written, data, later, given: @given + later.size, stream_end: @end }
 }
 
 // Refuses a read that takes in a byte of the range that hasn't been given.
