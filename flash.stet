@@ -106,7 +106,8 @@ pub fn Driver.read(edit self, address: Int, edit out: [u8]) fails Problem uses b
   @workspace.overlay_held_back(@chip, @stream, address, edit out)
 }
 
-// Makes the chip hold `data` from `address` on, and leaves every other byte as it was.
+// Makes the chip hold `data` from `address` on, and leaves every other byte as it was. While a
+// stream is open, it's refused if it takes in a byte of that range, or needs a bit set.
 pub fn Driver.update(edit self, address: Int, data: [u8]) fails Problem uses board.Board {
   claim @witness().keeps_outside((old self).witness(), address, address + data.size)
   claim if succeeds { not @needs_recovery() and @witness().shows(address, data) }
@@ -155,13 +156,21 @@ pub fn Driver.update_with_reads(edit self, address: Int, data: [u8], on_turn: fn
   } except [on_turn]
 
   // It can't disturb an open stream.
-  claim if old @stream.is_open() { fails and identical(self, old self) }
+  claim @stream == old @stream and @held_back() == (old self).held_back()
+  spec is_in_stream = old @stream.is_open()
+    and any at in address..address + data.size { old @stream.start <= at < old @stream.end }
+
+  claim if is_in_stream { fails and identical(self, old self) }
 
   check_range(@chip, address, data.size)
   if @needs_recovery() { fail Problem.needs_recovery }
-  if @has_open_stream() { fail Problem.update_in_stream }
+  @stream.check_apart(address, data.size)
   @activity.finish()
-  @workspace.run(edit @activity, Job { chip: @chip, address, data }, on_turn)
+  if @has_open_stream() {
+    @workspace.update_beside(edit @activity, @chip, @stream, address, data, on_turn)
+  } else {
+    @workspace.run(edit @activity, Job { chip: @chip, address, data }, on_turn)
+  }
 }
 
 // Opens a stream for the `size` bytes from `address` on, which are then given to `write_piece` in

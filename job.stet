@@ -23,6 +23,8 @@ pub data Job {
   // A stream makes a job of each sector. After that sector comes the rest of the current piece,
   // unless it has a tail.
   later: [u8] = [],
+  // In an update between a stream's pieces, these are held back just before `given`.
+  held_back: [u8] = [],
   // An open stream hasn't been given the bytes between these addresses.
   given: Int = 0,
   stream_end: Int = 0,

@@ -27,7 +27,7 @@ pub Problem is Shown {
       :mismatch(address) => "the flash chip's byte at 0x{address.hex(6)} read back wrong"
       :needs_memory(bytes) => "the flash chip needs {bytes} bytes, which is more than max_memory"
       :needs_recovery => "an update failed with its neighbors erased, and they aren't back yet"
-      :update_in_stream => "an update can't be made while a stream is open"
+      :update_in_stream => "a stream is open, and the update is in its range or needs an erase"
       :second_stream => "another stream is still open"
       :no_stream => "a piece was given with no stream open"
       :not_given => "a read takes in bytes that the stream hasn't been given yet"

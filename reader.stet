@@ -30,7 +30,7 @@ internal fn take_turn(job: Job, edit activity: Activity, on_turn: fn(edit Reader
 }
 
 // Fills `out` with the bytes from `address` on, as they will be once the update or the piece has
-// succeeded. In a stream, it refuses to read a byte of the range that hasn't been given.
+// succeeded. It refuses to read a byte of an open stream's range that hasn't been given.
 pub fn Reader.read(edit self, address: Int, edit out: [u8]) fails Problem uses board.Board {
   // Whatever the job has in memory comes from there, and the chip isn't asked for it.
   spec held = (old @job).held()
@@ -88,6 +88,7 @@ pub fn Reader.read(edit self, address: Int, edit out: [u8]) fails Problem uses b
   // A read that failed may have left an erase suspended, and the caller may never stop reading.
   if before <= 0 and after >= out.size { _ = @activity.poll() }
 
+  overlay(address, edit out, @job.given - @job.held_back.size, @job.held_back)
   overlay(address, edit out, held_start, @job.head)
   overlay(address, edit out, @job.address, @job.data)
   overlay(address, edit out, @job.end(), @job.tail)

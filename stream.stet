@@ -37,6 +37,11 @@ fn Stream.neighbors(self, chip: Parameters) -> Int {
   chip.sector_size - (@part_end(chip) - @written)
 }
 
+// Returns the bytes of that sector that have been given so far.
+fn Stream.held_in(self, chip: Parameters, scratch: [u8]) -> [u8] {
+  scratch[@neighbors(chip)..][..@given - @written]
+}
+
 // Returns the job of writing that sector's `data`. `later` is the rest of the current piece.
 fn Stream.job(self, chip: Parameters, data: [u8], later: [u8]) -> Job {
   Job { chip, address: @written, data, later, given: @given + later.size, stream_end: @end }
@@ -45,6 +50,11 @@ fn Stream.job(self, chip: Parameters, data: [u8], later: [u8]) -> Job {
 // Refuses a read that takes in a byte of the range that hasn't been given.
 pub fn Stream.check_given(self, address: Int, size: Size) {
   if overlaps(address, size, @given, @end) { fail Problem.not_given }
+}
+
+// Refuses an update that takes in a byte of an open stream's range, counted or not.
+pub fn Stream.check_apart(self, address: Int, size: Size) {
+  if @is_open() and overlaps(address, size, @start, @end) { fail Problem.update_in_stream }
 }
 
 // Corrects bytes that were read from `address` on, if any are ones that the stream holds back.
@@ -56,8 +66,7 @@ pub fn Workspace.overlay_held_back(
   edit out: [u8],
 ) {
   if not stream.is_open() { return }
-  held = @scratch[stream.neighbors(chip)..][..stream.given - stream.written]
-  overlay(address, edit out, stream.written, held)
+  overlay(address, edit out, stream.written, stream.held_in(chip, @scratch))
 }
 
 // Returns the bytes that the stream holds back.
@@ -70,6 +79,30 @@ pub spec fn Workspace.held_back(self, chip: Parameters, stream: Stream) -> [u8] 
 pub spec fn Workspace.can_hold_back(self, chip: Parameters, stream: Stream) -> Bool {
   @scratch.size == chip.sector_size
     and (stream.written == stream.end or stream.given < stream.part_end(chip))
+}
+
+// Makes an update outside an open stream's range. It can't erase, since the scratch memory has no
+// room for neighbors, so it checks all of its bytes before it programs any.
+pub fn Workspace.update_beside(
+  self,
+  edit activity: Activity,
+  chip: Parameters,
+  stream: Stream,
+  address: Int,
+  data: [u8],
+  on_turn: fn(edit Reader),
+) {
+  proved require activity.is_idle()
+
+  held_back = stream.held_in(chip, @scratch)
+  job = Job { chip, address, data, held_back, given: stream.given, stream_end: stream.end }
+  found = survey_sector(edit activity, job, address, job.end(), on_turn)
+  if found.needs_erase { fail Problem.update_in_stream }
+  if found.is_changed {
+    job.write(edit activity, address, data, on_turn, may_match: found.extra_programs > 0)
+  }
+
+  commands.check_chip_answers()
 }
 
 // Takes the stream's next bytes, and writes each sector that they complete.

@@ -269,7 +269,7 @@ fn survey_sectors(
   }
 }
 
-// Looks at the part of the range that's inside one sector.
+// Looks at the part of the range that's inside one sector, or at a longer part as if it were.
 fn survey_sector(
   edit activity: Activity,
   job: Job,

@@ -30,7 +30,7 @@ fn write_image(piece_size: Size = 1000, options: Options = Options {}) {
 }
 
 // Returns `count` blocks in a row.
-fn blocks(address: Int, size: Int, count: Size = 1) -> List<Block> {
+pub fn blocks(address: Int, size: Int, count: Size = 1) -> List<Block> {
   List.filled_by(count, index => Block { address: address + index * size, size })
 }
 
@@ -107,7 +107,7 @@ test "calls that are refused leave the stream as it was" {
   var driver = open_image()
   driver.write_piece(a5(5000))
   transfers = Board.transfers
-  expect driver.update(0x8_0000, [1]) fails :update_in_stream
+  expect driver.update(block + 6000, [1]) fails :update_in_stream
   expect driver.open_stream(0x8_0000, 1) fails :second_stream
   expect driver.write_piece(List.filled(60_537, u8(0))) fails :out_of_range
   expect Board.transfers == transfers and driver.bytes_streamed() == 4096
@@ -165,7 +165,7 @@ test "a stream that resumes after I give up doesn't erase again" {
 }
 
 // Checks what reads give once the image's first 5,000 bytes have been given.
-fn check_reads(read_into: fn(Int, edit [u8]) fails flash.Problem) {
+pub fn check_reads(read_into: fn(Int, edit [u8]) fails flash.Problem) {
   var out = List.filled(5001, u8(0))
   expect read_into(block, edit out) fails :not_given
   expect read_into(block + block_size - 1, edit out) fails :not_given
