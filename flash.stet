@@ -195,7 +195,8 @@ pub fn Driver.open_stream(edit self, address: Int, size: Int) fails Problem uses
 }
 
 // Takes the stream's next bytes. It writes and verifies each sector whose part of the range they
-// complete, and holds back the rest. A failure on the chip or the bus closes the stream.
+// complete, and holds back the rest. A failure on the chip or the bus closes the stream, unless it
+// comes while waiting for a failed update's program. Then none of the piece has been taken.
 pub fn Driver.write_piece(edit self, piece: [u8]) fails Problem uses board.Board {
   claim never uses Board.send except [Driver.write_piece_with_reads]
 
@@ -248,6 +249,10 @@ pub fn Driver.write_piece_with_reads(edit self, piece: [u8], on_turn: fn(edit Re
 
   if not @has_open_stream() { fail Problem.no_stream }
   if piece.size > @stream.end - @stream.given { fail Problem.out_of_range }
+
+  // A failed update may have left a program running. That mustn't cost the stream, so it's waited
+  // for before any of the piece is taken.
+  if @stream.would_write(@chip, piece.size) { @activity.finish() }
   @workspace.write_piece(edit @activity, @chip, edit @stream, piece, on_turn)
 }
 

@@ -31,6 +31,11 @@ fn Stream.part_end(self, chip: Parameters) -> Int {
   next_boundary(@written, chip.sector_size, @end)
 }
 
+// Returns whether this many more bytes would complete that sector.
+pub fn Stream.would_write(self, chip: Parameters, size: Size) -> Bool {
+  size >= @part_end(chip) - @given
+}
+
 // Returns how many neighbors that sector has. Its new bytes come after that many in the scratch
 // memory, which leaves just enough room to save them.
 fn Stream.neighbors(self, chip: Parameters) -> Int {
@@ -97,7 +102,16 @@ pub fn Workspace.update_beside(
   held_back = stream.held_in(chip, @scratch)
   job = Job { chip, address, data, held_back, given: stream.given, stream_end: stream.end }
   found = survey_sector(edit activity, job, address, job.end(), on_turn)
-  if found.needs_erase { fail Problem.update_in_stream }
+  if found.needs_erase {
+    // A stuck bus can seem to need a bit set. Any other update would then fail to enable writes.
+    commands.check_chip_answers() catch :no_answer {
+      commands.enable_writes()
+      fail Problem.no_answer
+    }
+
+    fail Problem.update_in_stream
+  }
+
   if found.is_changed {
     job.write(edit activity, address, data, on_turn, may_match: found.extra_programs > 0)
   }

@@ -2,7 +2,9 @@
 
 import flash { Driver, Options }
 import flash/board { Board }
-import flash/simulator { Chip }
+import flash/simulator { Chip, Glitch }
+import ./faults { BreakingBus }
+import ./old_age { OldChip, StuckBits }
 import ./recovery { read_at }
 import ./streams { a5, block, block_size, blocks, check_reads, open_image }
 
@@ -117,4 +119,84 @@ test "an update in a sector that the range shares outlasts that sector's erase" 
   driver.write_piece(a5(8092))
   expected[0xff80..][..8192].fill(0xa5)
   expect Board.memory == expected
+}
+
+test "a worn byte in the log fails its update, and the stream goes on" {
+  with Board = OldChip {
+    chip: chip_with_old_image(),
+    erase_slowdown: 1,
+    program_slowdown: 1,
+    stuck: [StuckBits { address: 0x8_0002, mask: 1, value: 1 }],
+  } {
+    var driver = midway()
+    expect driver.update(log, [0; 4]) fails :mismatch(0x8_0002)
+    expect driver.has_open_stream() and not driver.needs_recovery()
+    expect driver.update(log + 4, [0; 4]) succeeds
+    complete_image(edit driver)
+  }
+}
+
+test "the next call waits for an update's program that timed out" {
+  var driver = midway()
+  Board.slowdown = 11
+  expect driver.update(log, [1]) fails :timed_out
+
+  Board.slowdown = 1
+  match each(0..3) {
+    0 => check_reads((address, edit out) => driver.read(address, edit out))
+    1 => driver.update(log + 1, [2])
+    else => {}
+  }
+
+  complete_image(edit driver)
+}
+
+test "a piece that can't outwait an update's program isn't taken, and can be given again" {
+  var driver = midway()
+  Board.slowdown = 35
+  expect driver.update(log, [1]) fails :timed_out
+
+  // Only a piece that completes a sector needs the chip.
+  Board.slowdown = 1
+  transfers = Board.transfers
+  driver.write_piece(a5(3191))
+  driver.write_piece([])
+  expect Board.transfers == transfers
+
+  for _ in 0..2 { expect driver.write_piece([0]) fails :timed_out }
+  Board.glitch = Glitch { transfer: Board.transfers + 1, arrives: false }
+  expect driver.write_piece([0]) fails :bus_error
+  expect driver.has_open_stream() and driver.bytes_streamed() == 4096
+
+  driver.write_piece(a5(block_size - 8191))
+  expect Board.memory[block..][..block_size] == a5(block_size)
+}
+
+test "a write-protected chip fails an update, which is still refused if it needs a bit set" {
+  Board.memory[log] = 0
+  var driver = midway()
+  Board.is_write_protected = true
+  expect driver.update(log, [1]) fails :update_in_stream
+  expect driver.update(log + 1, [1]) fails :write_protected
+
+  Board.is_write_protected = false
+  complete_image(edit driver)
+}
+
+test "on a bus that has stuck, an update fails as it would with no stream open" {
+  (byte, wanted, problem): (u8, u8, flash.Problem) = each(
+    (0, 0, :no_answer),
+    (0, 1, :write_protected),
+    (0x55, 2, :no_answer),
+    (0xff, 1, :no_answer),
+    (0xff, 0xff, :no_answer),
+  )
+
+  var driver = midway(), other = flash.probe()
+  with Board = BreakingBus { transfers_left: 0, byte } {
+    expect driver.update(log, [wanted]) fails e and e == problem
+    expect other.update(log, [wanted]) fails e and e == problem
+  }
+
+  complete_image(edit driver)
 }
