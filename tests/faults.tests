@@ -7,9 +7,9 @@ import ./worlds { any_address, any_chip, any_update }
 with Board = Chip.new(Model { capacity: 1 << 16 })
 
 // Passes everything on, but flips a bit in the answer to one read of the chip's memory.
-type NoisyBus { reads_left: Int }
+pub data NoisyBus { reads_left: Int }
 
-NoisyBus is Board {
+pub NoisyBus is Board {
   forward send, now, pause
 
   fn receive(edit self, command: [u8], edit data: [u8]) {

@@ -3,7 +3,7 @@
 import flash { Driver, Options }
 import flash/board { Board }
 import flash/simulator { Chip, Glitch }
-import ./faults { BreakingBus }
+import ./faults { BreakingBus, NoisyBus }
 import ./old_age { OldChip, StuckBits }
 import ./recovery { read_at }
 import ./streams { a5, block, block_size, blocks, check_reads, open_image }
@@ -198,5 +198,15 @@ test "on a bus that has stuck, an update fails as it would with no stream open" 
     expect other.update(log, [wanted]) fails e and e == problem
   }
 
+  complete_image(edit driver)
+}
+
+test "a byte that seems to need a bit set after it was checked doesn't lead to an erase" {
+  Board.memory[log..][..256].fill(1)
+  var driver = midway()
+
+  // The first two reads check the two pages, and the third looks at the first page again.
+  with Board = NoisyBus { reads_left: 3 } { driver.update(log, [1; 257]) }
+  expect Board.erased.size == 1 and Board.memory[log..][..257] == [1; 257]
   complete_image(edit driver)
 }

@@ -115,7 +115,7 @@ test "any stream, however it's cut, does just the plain account's work, and keep
 
 // Makes a read, which often ends at or just past the last byte given. The range's bytes from
 // `given` up to `end` are still to come.
-fn check_any_read(
+pub fn check_any_read(
   edit rng: Rng,
   after: [u8],
   given: Int,
