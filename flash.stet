@@ -9,7 +9,9 @@ import ./parameters
 import ./job { Job }
 import ./problem
 import ./reader { check_range }
-import ./transfers { Span, erases_for_a_reason, is_signal, sectors_of, stays_in_page, stays_inside }
+import ./transfers {
+  Span, block_erased_by, erases_for_a_reason, is_signal, sectors_of, stays_in_page, stays_inside,
+}
 import ./updater { Stream, Workspace }
 import ./witness { Witness }
 
@@ -42,8 +44,8 @@ pub unique type Driver {
 }
   claim @workspace.suits(@chip)
   claim @workspace.can_hold_back(@chip, @stream)
-  // Between an open stream's calls, the chip has no work left and the driver has no neighbors.
-  claim if @stream.is_open() { @activity.is_idle() and not @workspace.needs_recovery() }
+  // Between an open stream's calls, the driver has no neighbors.
+  claim if @stream.is_open() { not @workspace.needs_recovery() }
 
 // What's known of any one byte. That's its value on the chip, unless the driver has the only copy.
 spec fn Driver.witness(self) -> Witness { @workspace.view(@activity.witness) }
@@ -161,6 +163,20 @@ pub fn Driver.update_with_reads(edit self, address: Int, data: [u8], on_turn: fn
     and any at in address..address + data.size { old @stream.start <= at < old @stream.end }
 
   claim if is_in_stream { fails and identical(self, old self) }
+  claim if old @stream.is_open() {
+    @witness().keeps((old self).witness()) or not @stream.start <= @witness().address < @stream.end
+  }
+
+  // While one is open, it never erases, and programs nothing if any of its bytes needs a bit set.
+  claim before Board.send(command, sent) {
+    not old @stream.is_open() or block_erased_by(old @chip, command, sent) is none
+  } except [on_turn]
+
+  claim if old @stream.is_open() and (old self).witness().lacks_bit(address, data) {
+    @witness().byte is :misread or (fails and Activity.start_program never called)
+  }
+
+  claim if succeeds { @activity.is_idle() }
 
   check_range(@chip, address, data.size)
   if @needs_recovery() { fail Problem.needs_recovery }
@@ -181,7 +197,9 @@ pub fn Driver.open_stream(edit self, address: Int, size: Int) fails Problem uses
   claim if old @stream.is_open() { fails and identical(self, old self) }
   claim if fails { @stream == old @stream }
   claim if succeeds {
-    @stream.start == @stream.given == address and @stream.end == address + size
+    @stream.start == @stream.given == address
+      and @stream.end == address + size
+      and @activity.is_idle()
   }
 
   range_size = Size.of(size) else fail Problem.out_of_range
@@ -221,12 +239,24 @@ pub fn Driver.write_piece_with_reads(edit self, piece: [u8], on_turn: fn(edit Re
       and not @needs_recovery()
   }
 
-  // A piece that doesn't belong changes nothing, and any other failure closes the stream.
+  // A piece that doesn't belong changes nothing. Any other failure closes the stream, unless a
+  // failed update had left work running, and the wait for that fails.
   claim if not old @stream.is_open() or bytes.size > rest.end - rest.start {
     fails and identical(self, old self)
   } else {
-    succeeds or not @has_open_stream()
+    succeeds or not @has_open_stream() or Activity.finish failed _
   }
+
+  claim if Activity.finish failed _ {
+    fails
+      and not (old @activity).is_idle()
+      and @stream == old @stream
+      and @held_back() == (old self).held_back()
+      and @witness() == (old self).witness()
+  }
+
+  // It leaves no work of its own running while the stream is open.
+  claim if @has_open_stream() and (old @activity).is_idle() { @activity.is_idle() }
 
   // Its commands keep the same rules as an update's.
   claim never uses Board.send except [

@@ -101,6 +101,10 @@ pub fn Job.compare(
   claim activity.is_idle()
   claim activity.witness.keeps(old activity.witness)
   claim if succeeds and result is :nothing { activity.witness.shows(address, wanted) }
+  claim if succeeds and (old activity.witness).lacks_bit(address, wanted) {
+    result is :set_bits or activity.witness.byte is :misread
+  }
+
   claim if succeeds and result is :set_bits {
     any at in address..address + wanted.size { was_found_lacking(@chip, at, wanted[at - address]) }
   }

@@ -42,6 +42,16 @@ pub fn Reader.read(edit self, address: Int, edit out: [u8]) fails Problem uses b
     }
   }
 
+  // Bytes that a stream holds back come from memory too.
+  claim if succeeds {
+    every at in 0..out.size {
+      index = address + at - (@job.given - @job.held_back.size)
+      if 0 <= index < @job.held_back.size and not held.has(address + at) {
+        out[at] == @job.held_back[index]
+      }
+    }
+  }
+
   claim before commands.read_data(_, from, asked) {
     from + asked.size <= held.start or held.end <= from
   }

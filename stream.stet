@@ -99,6 +99,17 @@ pub fn Workspace.update_beside(
 ) {
   proved require activity.is_idle()
 
+  spec range = Span { start: address, end: address + data.size }
+  claim before Board.send(command, sent) {
+    stays_inside(chip, command, sent, range) and block_erased_by(chip, command, sent) is none
+  } except [on_turn]
+
+  claim activity.witness.keeps_outside(old activity.witness, range.start, range.end)
+  claim if succeeds { activity.is_idle() and activity.witness.shows(address, data) }
+  claim if (old activity.witness).lacks_bit(address, data) {
+    activity.witness.byte is :misread or (fails and Activity.start_program never called)
+  }
+
   held_back = stream.held_in(chip, @scratch)
   job = Job { chip, address, data, held_back, given: stream.given, stream_end: stream.end }
   found = survey_sector(edit activity, job, address, job.end(), on_turn)
@@ -129,7 +140,8 @@ pub fn Workspace.write_piece(
   on_turn: fn(edit Reader),
 ) {
   proved require @can_hold_back(chip, stream) and piece.size <= stream.end - stream.given
-  proved require activity.is_idle() and @rewriter.at_risk is none
+  proved require @rewriter.at_risk is none
+  proved require activity.is_idle() or not stream.would_write(chip, piece.size)
 
   spec first = old stream.written
   spec end = old stream.end
@@ -149,7 +161,7 @@ pub fn Workspace.write_piece(
   claim @view(activity.witness).shows(first, bytes[..stream.written - first])
   claim if fails { stream.written == stream.end }
   claim if succeeds {
-    activity.is_idle()
+    (activity.is_idle() or not (old activity).is_idle())
       and stream.end == end
       and stream.given == first + bytes.size
       and @held_back(chip, stream) == bytes[stream.written - first..]
@@ -159,7 +171,9 @@ pub fn Workspace.write_piece(
   while taken < piece.size {
     invariant 0 <= taken <= piece.size and stream.given == old stream.given + taken
     invariant stream.start == old stream.start and first <= stream.written and stream.end == end
-    invariant @can_hold_back(chip, stream) and activity.is_idle() and @rewriter.at_risk is none
+    invariant @can_hold_back(chip, stream) and @rewriter.at_risk is none
+    invariant activity.is_idle()
+      or (taken == 0 and stream == old stream and not (old activity).is_idle())
     invariant @held_back(chip, stream) == bytes[stream.written - first..stream.given - first]
     invariant activity.witness.keeps_outside(old activity.witness, first, end)
     invariant activity.witness.shows(first, bytes[..stream.written - first])

@@ -284,6 +284,12 @@ fn survey_sector(
   claim if succeeds and not result.is_changed { is_done(job, activity.witness, start, end) }
   claim activity.witness.keeps(old activity.witness)
 
+  // It misses no bit that needs setting.
+  spec is_lacking = start <= old activity.witness.address < end
+    and (old activity.witness).lacks_bit(job.address, job.data)
+
+  claim if is_lacking and succeeds { result.needs_erase or activity.witness.byte is :misread }
+
   var sector = Sector {}, at = start
   while at < end {
     invariant start <= at and not sector.needs_erase

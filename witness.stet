@@ -48,3 +48,10 @@ pub spec fn Witness.keeps(self, earlier: Witness) -> Bool {
 pub spec fn Witness.keeps_outside(self, earlier: Witness, start: Int, end: Int) -> Bool {
   @keeps(earlier.after_writing(Span { start, end }))
 }
+
+// Says that the byte is known to need a bit set, if `bytes` are to be there from `start` on.
+pub spec fn Witness.lacks_bit(self, start: Int, bytes: [u8]) -> Bool {
+  0 <= @address - start < bytes.size
+    and @byte is :known(value)
+    and (value & bytes[@address - start]) != bytes[@address - start]
+}
