@@ -52,7 +52,7 @@
 - A sector that an earlier, larger erase left with a bit stuck at 0 is erased once more before the `mismatch`.
 
 ### Updates while a stream is open
-- One is allowed if it takes in no byte of the stream's range, counted or not, and needs no bit set. An empty one is allowed anywhere on the chip. Any other is refused with `update_in_stream`, unless its range is bad.
-- An allowed one makes the same programs as with no stream open, and fails with the same problems, even on a stuck bus that makes it seem to need a bit set.
+- A bad range is reported before `update_in_stream`.
+- A stuck bus can make an update seem to need a bit set. It then fails as it would with no stream open, and not with `update_in_stream`.
 - One that takes in the stream's range is refused without using the board. Any other has to read the chip first, so it can fail as a read can, and it has turns even if it's then refused. Reads in those give its data, as in an update that then fails.
 - In its turns, a read gives the bytes that the stream has been given, and is refused with `not_given` for the rest of that range.

@@ -1,5 +1,5 @@
 # flash
-One driver for a family of serial flash chips. It reads a chip's own parameter table, updates any range of bytes with the quickest mix of erase sizes, and suspends long erases for urgent reads. It can also stream an image that arrives in pieces. The chips are invented. CHIP.md is their data sheet, and the package includes a simulated one.
+One driver for a family of serial flash chips. It reads a chip's own parameter table, updates any range of bytes with the quickest mix of erase sizes, and suspends long erases for urgent reads. It can also stream an image that arrives in pieces, while you log its progress on the same chip. The chips are invented. CHIP.md is their data sheet, and the package includes a simulated one.
 
 ## Using it
 Add the package with `stet add DIR hardware/flash`, where DIR is this folder.
@@ -34,7 +34,7 @@ fn main() {
 |-|-|
 | `probe(options)` | Reads the chip's table, and returns a driver. `driver.chip` has the sizes and times, and the erases that the driver will use. |
 | `driver.read(address, edit out)` | Fills `out` from the chip. |
-| `driver.update(address, data)` | Writes and verifies the range, and keeps every other byte. |
+| `driver.update(address, data)` | Writes and verifies the range, and keeps every other byte. While a stream is open, it can only clear bits outside that stream's range. |
 | `driver.update_with_reads(address, data, on_turn)` | Does the same, and calls `on_turn` after each poll and each 256 bytes that it reads. |
 | `reader.read(address, edit out)` | In a turn, reads the chip as the update will leave it, suspending an erase if it has to. |
 | `driver.open_stream(address, size)` | Opens a stream for a range whose bytes will arrive in pieces. It writes nothing. |
@@ -64,11 +64,11 @@ An erase size whose plan doesn't fit is left unused, and updates take the quicke
 **Speed.** On the simulated board's 50 MHz bus, replacing all of a 16 MiB chip takes 91 s, of which 84 s is the chip's own work. The driver and the simulator together need about 40 ms of a desktop processor for it.
 
 ## Streams
-Open a stream, and give it the bytes in order, in pieces of any size. You can reuse your buffer after each call. A sector's bytes are held back until its part of the range is complete, and the stream closes when the last is verified. Until then, updates are refused with `update_in_stream` and other streams with `second_stream`. A piece that would pass the end is refused whole with `out_of_range`, and one with no stream open with `no_stream`.
+Open a stream, and give it the bytes in order, in pieces of any size. You can reuse your buffer after each call. A sector's bytes are held back until its part of the range is complete, and the stream closes when the last is verified. Until then, other streams are refused with `second_stream`, and only some updates are allowed (see "Logging a stream's progress"). A piece that would pass the end is refused whole with `out_of_range`, and one with no stream open with `no_stream`.
 
 **Reads.** Between pieces and in turns, a read gives all the bytes that you've given, and the old values outside the range. One that takes in a byte you haven't given is refused with `not_given`, and the stream goes on.
 
-**Stopping and resuming.** Giving up closes the stream, and so does a piece that fails on the chip or the bus, which may need a recovery as an update would. The range beyond `bytes_streamed()` may then hold anything, since an erase can run ahead of the data. To resume, open a new stream for the rest.
+**Stopping and resuming.** Giving up closes the stream, and so does a piece that fails on the chip or the bus, which may need a recovery as an update would. (One that was still waiting for a failed update doesn't, as the next section says.) The range beyond `bytes_streamed()` may then hold anything, since an erase can run ahead of the data. To resume, open a new stream for the rest.
 
 **When a stream is slower.** A stream can't see its later bytes, so it guesses. When a sector needs an erase, it supposes that each later one does too unless it's blank, and makes the erase that starts at this sector in the quickest mix. That can be slower than one update of the whole image:
 - If the later sectors are nearly right already, or only need bits cleared, it may erase and program them for nothing. That's the costly case, as when a new image differs little from the old.
@@ -117,6 +117,79 @@ fn main() {
 }
 ```
 
+## Logging a stream's progress
+Between pieces, you can make an update, with or without turns, if it takes in no byte of the stream's range and needs no bit set. It may be right next to the range, and an empty one may be anywhere. It makes the usual programs, verifies them, and never erases. Any other update is refused with `update_in_stream`, and writes nothing.
+
+**If the update fails,** it gives the usual problem, and the stream stays open with its count and all its bytes. Go on with the next piece. One that completes a sector first waits for any program that the update left running. If even that wait fails, `has_open_stream()` is still true and none of the piece was taken, so give the same piece again, or abandon the stream.
+
+**Keep the log in sectors of its own,** since a power cut in a piece can lose a sector that the range shares. Erase them before each new image, while no stream is open. A cut or a failure can leave an entry half-written, so this program checks each one, and never uses its place again:
+
+```stet
+import hardware/flash { Driver }
+import hardware/flash/board { Board }
+import hardware/flash/simulator { Chip }
+
+const image_start = 0x1_0000
+const log_start = 0x8_0000
+const log_end = 0x8_1000
+
+// An entry is a count and its complement, which disagree if it's half-written.
+const entry_size = 8
+
+data Progress { count: u32 = 0, next_entry: Int = log_start }
+
+fn read_log(edit driver: Driver) -> Progress {
+  var progress = Progress {}, entry = [u8(0); entry_size]
+  for address in log_start..log_end by entry_size {
+    driver.read(address, edit entry)
+    if entry.any(byte => byte != 0xff) { progress.next_entry = address + entry_size }
+    if entry.le32(0) is some(count) and entry.le32(4) == ~count { progress.count = count }
+  }
+
+  progress
+}
+
+// If an entry fails or the log is full, a resume only has further to go back.
+fn Progress.append(edit self, edit driver: Driver, count: u32) {
+  if count == @count or @next_entry == log_end { return }
+  entry = concat([count.le_bytes(), (~count).le_bytes()])
+  driver.update(@next_entry, entry) catch e { Log.line("a log entry failed: {e}") }
+  (@count, @next_entry) = (count, @next_entry + entry_size)
+}
+
+// Starts as if from a reset, and loses power once the download has reached `cut`. Returns where in
+// the image it began.
+fn download(image: [u8], cut: Int) -> Int {
+  var driver = flash.probe(), progress = read_log(edit driver)
+  done = Int(progress.count)
+  driver.open_stream(image_start + done, image.size - done)
+  for piece in image[done..cut].chunks(1000) {
+    driver.write_piece(piece) catch e {
+      driver.recover()
+      fail e
+    }
+
+    // Each stream counts from its own start.
+    progress.append(edit driver, u32(done + driver.bytes_streamed()))
+  }
+
+  done
+}
+
+fn main() {
+  image = List.filled_by(65_536, index => u8(index % 251))
+  var chip = Chip.new()  // It's blank, and so is the log.
+  chip.memory[image_start..][..image.size].fill(0)
+  with Board = edit chip {
+    Console.print("began at {download(image, 20_000)}")  // began at 0
+    Console.print("resumed at {download(image, 50_000)}")  // resumed at 16384
+    Console.print("resumed at {download(image, image.size)}")  // resumed at 49152
+  }
+
+  Console.print("complete: {chip.memory[image_start..][..image.size] == image}")  // complete: true
+}
+```
+
 ## What's proved
 The claims are in flash.stet, unless another file is named. They read the bytes on the bus as CHIP.md does (transfers.stet), with the sizes and opcodes that the probe found. They leave out anything that your own `on_turn` sends to the board or allocates. None of them says that a read, an update, a stream or a recovery succeeds.
 
@@ -135,10 +208,11 @@ These follow any one byte through the reads and writes (witness.stet), and don't
 **Streams**
 
 These follow one byte in the same way, on the same assumptions.
-- However a piece ends, the bytes that were already counted and those outside the range are on the chip, or in the scratch memory for a recovery. Whenever a stream is open between calls, none awaits a recovery and the chip has no work left, so they're all on the chip itself.
+- However a piece ends, the bytes that were already counted and those outside the range are on the chip, or in the scratch memory for a recovery. Whenever a stream is open between calls, none awaits a recovery, so they're all on the chip itself. Only a failed update can leave the chip at work then.
 - The count only moves past bytes that you gave and that were read back right, so that's checked on every piece. After a piece succeeds, the other bytes that you gave are held back, and `driver.read` gives them. It fails for a byte that you haven't given. That the count moves as soon as a sector is complete is only tested.
-- A piece that would pass the end or has no stream changes nothing, and nor does an update or another stream while one is open. Any other failure of a piece closes the stream. Opening one never programs or erases, and giving up doesn't use the board or move the count.
+- A piece that would pass the end or has no stream changes nothing, and nor does another stream while one is open. A piece that fails while it waits for a failed update's work leaves the stream as it was, and any other failure of a piece closes it. Opening one never programs or erases, and giving up doesn't use the board or move the count.
 - A piece's programs and erases stay inside the sectors that the uncounted part of the range touches, and no program crosses a page boundary. It only erases a block after reading a byte there that needs a bit set for the data that you gave. Which erase it chooses is only tested.
+- An update that's made while a stream is open never erases. However it ends, the stream stays open, and keeps its count and the bytes that you gave. One that takes in a byte of the range fails and changes nothing, and one with a byte that needs a bit set fails before any program. That the rest are allowed, and which problem each gives, are only tested.
 - A read in a turn never asks the chip for bytes that the piece is erasing or programming. That it gives the right bytes of a stream, and refuses just the rest, is only tested.
 
 **Urgent reads** (reader.stet, activity.stet, stopwatch.stet and proved.stet)
@@ -162,6 +236,7 @@ Each page that's erased or programmed is read back and compared, and so are the 
 These are tested on the simulated chip, which panics at any command that the data sheet forbids, and spoils a block as soon as its erase starts. The random chips take their typical times, their longest or anything up to those, on buses of many speeds. Nothing has been run on hardware.
 - An update of a healthy chip succeeds without a panic, and its total work equals the quickest that a plain model finds, on random chips, ranges and limits on memory.
 - A stream makes just the erases, and as many programs, as a plain model that never sees the pieces. So how an image is cut changes neither, and no sector is erased twice.
+- An update between pieces is refused or allowed as a plain model says, and makes as many programs as with no stream open. Its turns read the stream's bytes. After it meets a bus error, a timeout, a worn byte or a stuck bus, the next pieces complete the image.
 - After a bus error or a timeout anywhere in a stream, a recovery and a new stream for the rest complete the image. A bus that sticks never moves the count past what's on the chip.
 - Reads in the middle of an update or a stream give the right bytes, and an erase finishes under endless reads in about twice its time.
 - A healthy chip isn't reported as too slow, and no run of an erase is cut short, even with bus errors and interrupts.
