@@ -20,15 +20,22 @@ fn main() {
   time("stream it in pieces of 1,000", edit chip, edit driver, first, piece_size: 1000)
   time("stream it in one piece", edit chip, edit driver, second, piece_size: capacity)
   time("stream the same, a byte at a time", edit chip, edit driver, second, piece_size: 1)
+
+  // The stream's one byte is right already, and the update takes in all the others.
+  var cleared = second.map(byte => byte & 0xf0)
+  cleared[0] = second[0]
+  with Board = edit chip { driver.open_stream(0, 1) }
+  time("clear bits beside a stream", edit chip, edit driver, cleared, from: 1)
 }
 
-// Without a size of piece, this makes an update.
+// Without a size of piece, this makes an update of the data after the first `from` bytes.
 fn time(
   label: Str,
   edit chip: Chip,
   edit driver: flash.Driver,
   data: [u8],
   piece_size: Size? = none,
+  from: Size = 0,
 ) {
   (board_start, work_start, start) = (chip.micros(), chip.work_micros, Clock.monotonic())
   with Board = edit chip {
@@ -36,7 +43,7 @@ fn time(
       driver.open_stream(0, data.size)
       for piece in data.chunks(size) { driver.write_piece(piece) }
     } else {
-      driver.update(0, data)
+      driver.update(from, data[from..])
     }
   }
 
