@@ -46,6 +46,11 @@ pub unique type Driver {
   claim @workspace.can_hold_back(@chip, @stream)
   // Between an open stream's calls, the driver has no neighbors.
   claim if @stream.is_open() { not @workspace.needs_recovery() }
+  // Nor has the chip any work left, unless it's from an update that failed.
+  claim every pub method except [update, update_with_reads] {
+    was_at_work = old @stream.is_open() and not (old @activity).is_idle()
+    if @stream.is_open() and not was_at_work { @activity.is_idle() }
+  }
 
 // What's known of any one byte. That's its value on the chip, unless the driver has the only copy.
 spec fn Driver.witness(self) -> Witness { @workspace.view(@activity.witness) }
@@ -197,9 +202,7 @@ pub fn Driver.open_stream(edit self, address: Int, size: Int) fails Problem uses
   claim if old @stream.is_open() { fails and identical(self, old self) }
   claim if fails { @stream == old @stream }
   claim if succeeds {
-    @stream.start == @stream.given == address
-      and @stream.end == address + size
-      and @activity.is_idle()
+    @stream.start == @stream.given == address and @stream.end == address + size
   }
 
   range_size = Size.of(size) else fail Problem.out_of_range
@@ -254,9 +257,6 @@ pub fn Driver.write_piece_with_reads(edit self, piece: [u8], on_turn: fn(edit Re
       and @held_back() == (old self).held_back()
       and @witness() == (old self).witness()
   }
-
-  // It leaves no work of its own running while the stream is open.
-  claim if @has_open_stream() and (old @activity).is_idle() { @activity.is_idle() }
 
   // Its commands keep the same rules as an update's.
   claim never uses Board.send except [
