@@ -35,7 +35,7 @@ pub type Activity {
 pub fn Activity.new(poll_interval: Micros) -> Activity { Activity { poll_interval } }
 
 // Says that the chip has been seen to finish all the work that it was given.
-pub spec fn Activity.is_idle(self) -> Bool { @work is none }
+pub fn Activity.is_idle(self) -> Bool { @work is none }
 
 // Writes have to be enabled first, as they do for an erase.
 pub fn Activity.start_program(edit self, chip: Parameters, address: Int, data: [u8]) {

@@ -282,7 +282,7 @@ pub fn Driver.write_piece_with_reads(edit self, piece: [u8], on_turn: fn(edit Re
 
   // A failed update may have left a program running. That mustn't cost the stream, so it's waited
   // for before any of the piece is taken.
-  if @stream.would_write(@chip, piece.size) { @activity.finish() }
+  if not @activity.is_idle() and @stream.would_write(@chip, piece.size) { @activity.finish() }
   @workspace.write_piece(edit @activity, @chip, edit @stream, piece, on_turn)
 }
 
