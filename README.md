@@ -193,35 +193,35 @@ fn main() {
 ## What's proved
 The claims are in flash.stet, unless another file is named. They read the bytes on the bus as CHIP.md does (transfers.stet), with the sizes and opcodes that the probe found. They leave out anything that your own `on_turn` sends to the board or allocates. None of them says that a read, an update, a stream or a recovery succeeds.
 
+The rules about bytes follow any one byte through the reads and writes (witness.stet), and don't trust a program or an erase to work. They don't cover a power cut or a panic, and they assume that:
+- The chip's status and bytes are read correctly, unless the board reports an error. A bus that sticks and then comes back breaks this, and can lose bytes in a call that succeeds (REVIEWS.md).
+- A byte only changes by a command that's aimed at it.
+
 **Your bytes**
 - After a successful update, the range holds the data, and every other byte has kept its value. For a byte that was erased or programmed, that's because it was read back, so there the rule is checked on every update.
 - However an update or a recovery fails, every byte outside the range is still on the chip or in the scratch memory. So neighbors are saved before their block is erased. `driver.read` gives their values, and a recovery that succeeds has put them back.
-
-These follow any one byte through the reads and writes (witness.stet), and don't trust a program or an erase to work. They do assume that a chip which says it's ready is read correctly, and that a byte only changes by a command that's aimed at it. They don't cover a power cut or a panic.
 
 **Commands on the bus**
 - Every program and erase of an update stays inside the sectors that the range touches, and a recovery stays inside one block of those. Each erase is one that the chip's table lists, on its own boundary. A read never programs or erases.
 - No program command crosses a page boundary.
 - An update erases a block only after it has read a byte of the range, inside that block, that needs a bit set. So a block that only needs bits cleared is never erased, though such a sector can be part of a larger block that is. A recovery only erases after it has read a neighbor that needs a bit set.
-- Given a survey of the sectors in a block, the planner erases every sector that needs it. No other plan that stays inside the survey and has room for its neighbors is quicker, by the chip's typical times (planner.stet). That the survey finds every bit to set and counts the programs rightly, and that the update does no more than the plan, are only tested.
+- An update's plan erases every sector that was marked as needing it. By the chip's typical times, no other plan is quicker, among those that stay in the range's sectors and have room for the neighbors (planner.stet). Marking the sectors, counting their programs and doing no more than the plan are only tested.
 
 **Streams**
-
-These follow one byte in the same way, on the same assumptions.
-- However a piece ends, the bytes that were already counted and those outside the range are on the chip, or in the scratch memory for a recovery. Whenever a stream is open between calls, none awaits a recovery, so they're all on the chip itself. Only a failed update can leave the chip at work then.
-- The count only moves past bytes that you gave and that were read back right, so that's checked on every piece. After a piece succeeds, the other bytes that you gave are held back, and `driver.read` gives them. It fails for a byte that you haven't given. That the count moves as soon as a sector is complete is only tested.
-- A piece that would pass the end or has no stream changes nothing, and nor does another stream while one is open. A piece that fails while it waits for a failed update's work leaves the stream as it was, and any other failure of a piece closes it. Opening one never programs or erases, and giving up doesn't use the board or move the count.
+- However a piece ends, the bytes that were already counted and those outside the range are on the chip, or in the scratch memory for a recovery. Between an open stream's calls, they're all on the chip itself. The chip has then said that its work is finished, unless an update has failed.
+- The count only moves past bytes that you gave and that were read back right, so that's checked on every piece. After a piece succeeds, the other bytes that you gave are held back, and `driver.read` gives them. A read of a byte that you haven't given fails. That the count moves as soon as a sector is complete is only tested.
+- A piece that would pass the end, a piece with no stream open and a second stream are each refused, and change nothing. A piece that fails while it waits for a failed update's work leaves the stream as it was. Any other failure of a piece closes the stream.
+- Opening a stream never programs or erases, and giving it up doesn't use the board or move the count.
 - A piece's programs and erases stay inside the sectors that the uncounted part of the range touches, and no program crosses a page boundary. It only erases a block after reading a byte there that needs a bit set for the data that you gave. Which erase it chooses is only tested.
 - An update that's made while a stream is open never erases. However it ends, the stream stays open, and keeps its count and the bytes that you gave. One that takes in a byte of the range fails and changes nothing, and one with a byte that needs a bit set fails before any program. That the rest are allowed, and which problem each gives, are only tested.
-- A read in a turn never asks the chip for bytes that the piece is erasing or programming. That it gives the right bytes of a stream, and refuses just the rest, is only tested.
 
 **Urgent reads** (reader.stet, activity.stet, stopwatch.stet and proved.stet)
-- A read gives the range, and the neighbors of a block that's being rewritten, from memory. It never asks the chip for bytes that are being erased or programmed, or while the chip says that it's busy. That it gets the other bytes from the right place is only tested.
-- An erase is only suspended once the clock has shown a run longer than the chip's minimum, since it was started or last resumed. By that clock, it has also run for as long as all its pauses but the latest.
-- A read that succeeds while the chip is at work has asked for its status, and last heard that it wasn't suspended. A poll that succeeds resumes a chip that it finds suspended.
-- The clock's rounding can't make a suspended erase's runs count for more than they really lasted, and each counts for something. That the chip was really working throughout each run is only tested.
+- A read in a turn never asks the chip for bytes that an update or a piece is erasing or programming, or while the chip says that it's busy. Two things are only tested: that it gives the right bytes, whether from memory or from the chip, and that it refuses just those that a stream hasn't been given.
+- By the driver's stopwatch, an erase is only suspended once it has run for longer than the chip's minimum since it was started or last resumed. In all, it has also run for as long as its pauses, leaving out the latest.
+- A read that succeeds doesn't leave an erase suspended, going by the chip's status. A poll that succeeds resumes an erase that it finds suspended.
+- The clock's rounding can't make the stopwatch count a run as longer than it was, or as nothing.
 
-That an erase then finishes depends on the chip, and is only tested. That the update goes on depends on each turn returning.
+That the stopwatch is kept up to date from one turn to the next, and that the chip was really working while it ran, are only tested. So it's only tested that an erase finishes under endless reads. The update itself goes on only if each turn returns.
 
 **The table and memory**
 - No parameter table can make the parser panic. One that's accepted has a page that fits in a sector, and addresses that reach the whole chip. The erase opcodes that the driver keeps from it differ from each other and from the fixed commands (parameters.stet). That each field is taken from the right place is only tested.
@@ -230,16 +230,18 @@ That an erase then finishes depends on the chip, and is only tested. That the up
 - After a probe, the driver's reads, updates, streams and recoveries allocate nothing (proved.stet).
 
 ## What's checked on every update and piece
-Each page that's erased or programmed is read back and compared, and so are the saved neighbors before their block is erased. The chip has to answer after those reads, and in a stream before each sector is counted, so a bus that has stuck can't pass for success. A program or an erase is reported if a poll finds it still running after the longest time in the table. `driver.read` and `reader.read` don't check the bytes that they get.
+Each page that's erased or programmed is read back and compared, and so are the saved neighbors before their block is erased. The chip has to answer after those reads, and in a stream before each sector is counted, so a bus that stays stuck can't pass for success. A program or an erase is reported if a poll finds it still running after the longest time in the table. `driver.read` and `reader.read` don't check the bytes that they get.
 
 ## What's only tested
 These are tested on the simulated chip, which panics at any command that the data sheet forbids, and spoils a block as soon as its erase starts. The random chips take their typical times, their longest or anything up to those, on buses of many speeds. Nothing has been run on hardware.
 - An update of a healthy chip succeeds without a panic, and its total work equals the quickest that a plain model finds, on random chips, ranges and limits on memory.
 - A stream makes just the erases, and as many programs, as a plain model that never sees the pieces. So how an image is cut changes neither, and no sector is erased twice.
-- An update between pieces is refused or allowed as a plain model says, and makes as many programs as with no stream open. Its turns read the stream's bytes. After it meets a bus error, a timeout, a worn byte or a stuck bus, the next pieces complete the image.
+- An update between pieces is refused or allowed as a plain model says, and makes as many programs as with no stream open. Its turns read the stream's bytes. After it meets a bus error, a timeout, a worn byte or a bus that had stuck before it began, the next pieces complete the image.
 - After a bus error or a timeout anywhere in a stream, a recovery and a new stream for the rest complete the image. A bus that sticks never moves the count past what's on the chip.
 - Reads in the middle of an update or a stream give the right bytes, and an erase finishes under endless reads in about twice its time.
 - A healthy chip isn't reported as too slow, and no run of an erase is cut short, even with bus errors and interrupts.
 - Damaged tables, bus errors, worn bytes and slow chips are reported, and so is a bus that sticks during an update. A recovery succeeds once the fault is gone, though a `mismatch` may come first if the block was both slow and worn.
 - A worn byte costs no other neighbor. After a timeout, the next call waits for the chip, and enough recoveries get past a chip that stays slow.
 - On a block that's both slow and worn, enough recoveries end in success or in a `mismatch` at a worn byte, with every neighbor that the chip can hold on it. That's so even if earlier tries met bus errors or a stuck bus.
+
+These leave out a bus that sticks at 0 during a program or an erase, and is mended before the chip has finished. Later calls can then go wrong (REVIEWS.md).
