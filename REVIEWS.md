@@ -28,3 +28,25 @@ The cases use the usual chip. `BreakingBus` is in tests/faults.tests. The simula
 - **A bus that sticks and comes back within one call can lose data in an update that succeeds.** The proofs assume that reads are right. On a chip of 5A, update 16 bytes at 0x1000 to A5, with the bus stuck for the call's transfers 2 to 33. It succeeds, and all 4,080 neighbors become 00, or FF if the bus stuck at ones. A wipe of "secret" to FF also succeeds, and leaves it there, if just its first transfer reads as ones. Should the driver guard against a loose contact?
 - **A refused update's turns read bytes that are never written.** With a stream open and 00 at 0x80000, an update to 01 there is refused with `update_in_stream`, but a read in its turn gives 01. NOTES.md allows that, while README.md says that such a read gives the chip "as the update will leave it".
 - **A stream's guess can erase the whole chip for one byte.** Take a 16 MiB chip that also has a whole-chip erase of 30 s, and an image that fills it and differs only in its first byte. A stream takes 85 s and wears every sector, where an update takes 2.8 s and erases one. That follows the rule, but README.md's example shows only 365 ms against 67 ms.
+
+## 2027-01-07, at 6a333e6
+The code hasn't changed, so the bugs and questions above are still open. This time I used the package from a separate project, through `stet add`, and tried what the review above left out. None of these found anything:
+- 20,000 random runs on a second chip, which I wrote from CHIP.md. They had about 94,000 power cuts and resets in the middle of calls, each followed by a new probe and a resume, and 3 million suspensions. The tables had unrelated typical and longest times, latencies and minimum runs of up to 65 ms, and ranges at the top of 4 GiB. The boards had interrupts, inexact pauses, any poll interval and bus errors in urgent reads.
+- The README's examples as they're written, and 1,118 runs of its log with two cuts each, some in the middle of a program.
+- Updates and streams of 32 MiB, with sectors of 256 bytes and a whole-chip erase.
+- Misuse, which the compiler refuses: copying a driver, using it in its own turn, and failing out of a turn.
+
+I also tried more of the gaps that README.md and NOTES.md name. The cases use the usual chip, full of 5A, unless they say otherwise. `NoisyBus` is in tests/faults.tests.
+
+### Bugs
+**3. After an urgent read fails on the bus, reads outside the chip leave the erase suspended for as long as they go on.** This is minor, since it takes both a bus error and a caller's bad address, and the end of the turn resumes the erase. Update 16 bytes at 0x1000 to A5. In the erase's first turn, pause for 1 ms, set `Glitch { transfer: Board.transfers + 2, arrives: true }`, and read 4 bytes at 0x8000, which fails with `bus_error`. In the same turn, read 4 bytes at 0xFFFFE each millisecond for 10 s.
+- Right: each fails with `out_of_range`, and the 45 ms erase finishes. Rule 5 says that it does "however many reads I make", and NOTES.md only lets a failed read leave it suspended "until the next read". It does finish with reads at 0x1000 or 0x8000, and a test has it finish under reads that are refused with `not_given`.
+- Seen: after 10 s and 10,000 reads, the erase is still suspended.
+
+### For the owner to decide
+- **One misread bit can make an update succeed without writing.** Under `NoisyBus { reads_left: 1 }`, an update of 0x1000 to 5B succeeds, and the byte stays 5A. A stream counts that byte as verified too. Neighbors are read twice, but a byte that seems right already is only read once. Should it be read twice as well?
+- **After a misread, the README's advice to abandon loses a healthy neighbor.** The page at 0x1100 holds FE and then FFs. With `slowdown` 11, an update of 16 bytes at 0x1000 to A5 times out. Set that back to 1, and recover under `NoisyBus { reads_left: 18 }`. It fails with `mismatch(0x1100)`, and abandoning then leaves FF there, though no byte is worn. One more recovery puts it back.
+- **A plain read on a stuck bus can be written back as data.** Read 8 bytes of settings while the bus is stuck at ones, change one, and update them once it's mended. Both calls succeed, and the other seven become FF. Should a read check that the chip answers, as an update does?
+- **A stream's guess can hold up one piece for seconds.** Take a 32 MiB chip that's blank but for a 00 at 0, and stream A5 over all of it. The first 4,096 bytes take 68 ms. If the table also has a whole-chip erase of 80 s, they take 5.5 s, all but 68 ms of it spent reading ahead. Yet that erase could never win, since 512 erases of 64 KiB take 76.8 s. A download may not wait that long, and README.md calls it "a little more time on the bus".
+- **On a chip that can't suspend, the plan takes no account of urgent reads.** In an update of 64 KiB, one waits for 150 ms, where erases of 4 KiB would keep it to 45 ms. The only way to ask for those is a lower `max_memory`.
+- **A power cut in a one-byte update can lose 4,095 neighbors.** They're at risk for 56 ms, with their only copy in memory. README.md says so, and avoiding it would take a spare sector.
