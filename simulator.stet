@@ -86,6 +86,9 @@ pub shared type Chip {
   pub nanos_per_byte: Size = 160,
   pub glitch: Glitch? = none,
   pub worn_byte: WornByte? = none,
+  // A faulty bus can mislead any driver about the chip's state. A lenient chip doesn't panic at a
+  // command that comes at the wrong time. It ignores it, and the answer reads as FF.
+  pub is_lenient: Bool = false,
   pub readonly transfers: Int = 0,
   pub readonly erased: List<Block> = [],
   pub readonly programs: Int = 0,
@@ -166,7 +169,11 @@ fn Chip.answer(self, command: [u8], edit data: [u8]) {
     return
   }
 
-  if @is_busy() { panic("a busy chip was read") }
+  data.fill(0xff)
+  if @is_busy() {
+    if @is_lenient { return } else { panic("a busy chip was read") }
+  }
+
   match command.first() else panic("a command was empty") {
     0x5a => {
       offset = address_in(command, 3)
@@ -177,7 +184,9 @@ fn Chip.answer(self, command: [u8], edit data: [u8]) {
       if address + data.size > @memory.size { panic("a read went past the end of the chip") }
       if @state is :suspended(Erasure { block, .. }) {
         overlaps = address < block.address + block.size and block.address < address + data.size
-        if overlaps { panic("a half-erased block was read") }
+        if overlaps {
+          if @is_lenient { return } else { panic("a half-erased block was read") }
+        }
       }
 
       data.copy_from(@memory[address..address + data.size])
@@ -189,13 +198,19 @@ fn Chip.answer(self, command: [u8], edit data: [u8]) {
 fn Chip.obey(edit self, command: [u8], data: [u8]) {
   if command == [0x75] { return @suspend() }
   if command == [0x7a] { return @resume() }
-  if @state is not :idle { panic("a chip was written to before it had finished") }
+  if @state is not :idle {
+    if @is_lenient { return } else { panic("a chip was written to before it had finished") }
+  }
+
   if command == [0x06] {
     @are_writes_enabled = not @is_write_protected
     return
   }
 
-  if not @are_writes_enabled { panic("a chip was written to without enabling writes") }
+  if not @are_writes_enabled {
+    if @is_lenient { return } else { panic("a chip was written to without enabling writes") }
+  }
+
   @are_writes_enabled = false
   address = address_in(command, @model.address_size)
   if address >= @memory.size { panic("a write was past the end of the chip") }

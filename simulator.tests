@@ -92,3 +92,20 @@ test "with dice, a suspension takes anything from no time to the whole latency" 
 
   expect times.min() == 0 and times.max() == 20 and Set.of(times).size > 5
 }
+
+test "a lenient chip ignores what it doesn't accept, and the answer reads as FF" {
+  Board.memory.fill(0x5a)
+  Board.is_lenient = true
+  Board.send([0x02, 0, 0x20, 0], [0])
+  write([0x20, 0, 0x10, 0], [])
+  is_suspended = each(false, true)
+  if is_suspended { Board.send([0x75], []) }
+  Board.pause(20)
+
+  var inside = [u8(0)], outside = [u8(0)]
+  write([0x02, 0, 0x20, 0], [0])
+  Board.receive([0x03, 0, 0x10, 0], edit inside)
+  Board.receive([0x03, 0, 0x20, 0], edit outside)
+  expect inside[0] == 0xff and outside[0] == if is_suspended { 0x5a } else { 0xff }
+  expect Board.programs == 0 and status() == if is_suspended { 4 } else { 1 }
+}
