@@ -1,0 +1,107 @@
+// Buses that stick and come back, on the usual chip. It's full of 5A, and "the small update" is one
+// of 16 bytes at 0x1000 to A5.
+
+import flash { Driver, Options }
+import flash/board { Board }
+import flash/simulator { Chip }
+import ./recovery { read_at }
+import ./streams { a5, block, block_size, open_image }
+
+with Board = full_chip()
+
+fn full_chip() -> Chip {
+  var chip = Chip.new()
+  chip.memory.fill(0x5a)
+  chip
+}
+
+// Passes everything on, but is stuck for the transfers from `first` to `last`. If there's an
+// `opcode`, the first command with it is transfer 1.
+pub data LooseBus {
+  first: Int,
+  last: Int = Int.max_value(),
+  byte: u8,
+  opcode: u8? = none,
+  transfers: Int = 0,
+}
+
+// Counts a transfer, and returns whether the chip gets it.
+fn LooseBus.connects(edit self, command: [u8]) -> Bool {
+  if @transfers > 0 or @opcode is none or @opcode == command[0] { @transfers += 1 }
+  not @first <= @transfers <= @last
+}
+
+pub LooseBus is Board {
+  forward now, pause
+
+  fn send(edit self, command: [u8], data: [u8]) {
+    if @connects(command) { Board.send(command, data) }
+  }
+
+  fn receive(edit self, command: [u8], edit data: [u8]) {
+    if @connects(command) { Board.receive(command, edit data) } else { data.fill(@byte) }
+  }
+}
+
+fn stuck_after(opcode: u8) -> LooseBus { LooseBus { first: 2, byte: 0, opcode } }
+
+fn small_update(edit driver: Driver, has_reads: Bool = false) {
+  var out = [u8(0); 4]
+  driver.update_with_reads(0x1000, a5(16), (edit reader) => {
+    if has_reads {
+      reader.read(0x8000, edit out) catch _ {}
+    }
+  })
+}
+
+fn has_all_neighbors() -> Bool { Board.memory[0x1010..0x2000].all(byte => byte == 0x5a) }
+
+pub fn has_work_left() -> Bool {
+  var status = [u8(0)]
+  Board.receive([0x05], edit status) catch _ { panic("the bus isn't healthy") }
+  (status[0] & 0b101) != 0
+}
+
+test "a piece waits for a log entry's program that a stuck bus hid" {
+  Board.memory.fill(0xff)
+  Board.memory[block..][..block_size].fill(0)
+  var image = a5(block_size), options = Options {}
+  if each(false, true) {
+    options.max_memory = 4112
+    image[4096..4352].fill(0xff)
+    Board.memory[0x1_1100..0x1_2000].fill(0xff)
+  }
+
+  var driver = open_image(options)
+  driver.write_piece(image[..5000])
+  with Board = stuck_after(0x02) { expect driver.update(0x8_0000, [0, 0x10, 0, 0]) fails _ }
+  expect driver.write_piece(image[5000..]) succeeds
+  expect driver.bytes_streamed() == block_size and Board.memory[block..][..block_size] == image
+}
+
+test "a recovery resumes an erase that a stuck bus left suspended" {
+  var driver = flash.probe()
+  with Board = stuck_after(0x75) {
+    expect small_update(edit driver, has_reads: true) fails _
+    expect driver.recover() fails _
+  }
+
+  Board.pause(10_000_000)
+  expect driver.recover() succeeds
+  expect not has_work_left() and has_all_neighbors()
+}
+
+test "a read waits for an erase that a stuck bus hid" {
+  var driver = flash.probe()
+  with Board = stuck_after(0x20) { expect small_update(edit driver) fails _ }
+  expect read_at(edit driver, 0x8000, 4) == [0x5a; 4]
+}
+
+test "a probe resumes an erase, even if a stuck bus hides it at first" {
+  Board.send([0x06], [])
+  Board.send([0x20, 0, 0x10, 0], [])
+  Board.send([0x75], [])
+  Board.pause(20)
+  var driver = with Board = LooseBus { first: 1, last: 1, byte: 0 } { flash.probe() }
+  expect read_at(edit driver, 0x1000, 4) == [0xff; 4]
+}
