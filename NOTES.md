@@ -18,6 +18,7 @@
 13. A stream takes no memory beyond the probe's, and allocates nothing.
 14. An update that I make while a stream is open never erases, and one that's refused writes nothing.
 15. However such an update ends, the stream stays open, and keeps its count and all the bytes that I've given it.
+16. A call whose bus is healthy throughout sends the chip nothing that its data sheet forbids, however earlier calls ended.
 
 ## Other rules
 - A chip whose parameter table is damaged or makes no sense is refused, even if the flaw is in an erase that would be left unused. There's no table of known chips to fall back on.
@@ -30,7 +31,8 @@
 - Each late erase or program is reported as `timed_out`, and the next recovery carries on after it. So if they all finish within the next call's wait, enough recoveries end in success or in a `mismatch` at a worn byte.
 - A recovery may repeat the update's erase. But once a recovery has erased and timed out, no later one erases until a try has ended in a `mismatch`, even if the fault has gone by then. The one after that starts over.
 - An update or a recovery on a bus that has stuck fails with `no_answer` if every byte seemed right.
-- Plain reads don't check that the chip is still there. On a bus that has stuck since the probe, they succeed, and give all ones or all zeros.
+- Plain reads don't check that the chip is still there. On a bus that has stuck since the probe, they succeed, and give all ones or all zeros, unless there's work to wait for.
+- A program or an erase is only over once the chip has said so on a bus that's seen to work. A poll on a stuck bus fails with `no_answer`, and later calls still wait for that work, and resume it if it's suspended.
 - After a failed update or piece, `read`, `update`, `open_stream` and `recover` first wait for whatever the chip is still doing, and don't suspend it. Each call waits for up to that work's longest time, even if it has timed out before.
 - There are no turns in a recovery, or while a call waits for leftover work.
 - A turn that never returns is the caller's affair, and its reads aren't refused.

@@ -117,7 +117,7 @@ pub fn Activity.poll(edit self) -> Bool {
 
   // The clock is read first, or an interrupt after the status could make finished work look late.
   now = Board.now()
-  match commands.status() {
+  match commands.checked_status() {
     :ready => {
       @work = none
       return true

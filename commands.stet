@@ -29,6 +29,15 @@ pub fn status() -> Status {
   if (bits & suspended_bit) != 0 { :suspended } else { :ready }
 }
 
+// A bus that's stuck at 0 reads as a chip that's ready, so that's only believed if the chip then
+// answers. A suspended chip answers too, so the status is read again on the bus that has come back.
+pub fn checked_status() -> Status {
+  first = status()
+  if first is not :ready { return first }
+  check_chip_answers()
+  status()
+}
+
 fn status_bits() -> u8 {
   var answer = [u8(0)]
   receive([opcodes.read_status], edit answer)

@@ -83,7 +83,7 @@ pub fn probe(options: Options = Options {}) -> Driver fails Problem uses board.B
   claim if succeeds { result.workspace.memory() <= options.max_memory }
 
   finish_earlier_work(options)
-  chip = updater.fit_to_memory(read_parameters(), options.max_memory)
+  chip = updater.fit_to_memory(read_parameters(options), options.max_memory)
   workspace = Workspace.new(chip)
   Driver {
     chip,
@@ -343,11 +343,14 @@ fn finish_earlier_work(options: Options) {
   }
 }
 
-fn read_parameters() -> Parameters {
+fn read_parameters(options: Options) -> Parameters {
   {
     var bytes = List.filled(parameters.header_size, u8(0))
     commands.read_table(edit bytes)
     bytes.grow_to(parameters.table_size(bytes), 0)
+
+    // The bus is only now seen to work. If it was stuck, it may have hidden a suspended erase.
+    finish_earlier_work(options)
     commands.read_table(edit bytes)
     parameters.parse(bytes)
   } catch Flaw(flaw) {

@@ -91,7 +91,7 @@ test "neighbors that are all zeros aren't taken to be back, on a bus that's stuc
   with Board = Chip.new(Model { capacity: 8, page_size: 4, program_micros: 0, erases }) {
     Board.memory.fill(0)
     var driver = flash.probe()
-    with Board = BreakingBus { transfers_left: each(0..30), byte: 0 } {
+    with Board = BreakingBus { transfers_left: each(0..60), byte: 0 } {
       driver.update(0, [1]) catch _ {}
       driver.recover() catch _ {}
     }
