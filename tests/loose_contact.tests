@@ -1,9 +1,10 @@
-// Buses that stick and come back, on the usual chip. It's full of 5A, and "the small update" is one
-// of 16 bytes at 0x1000 to A5.
+// Buses that stick and come back, or misread a bit, on the usual chip. It's full of 5A, and "the
+// small update" is one of 16 bytes at 0x1000 to A5.
 
 import flash { Driver, Options }
 import flash/board { Board }
-import flash/simulator { Chip }
+import flash/simulator { Chip, WornByte }
+import ./faults { NoisyBus }
 import ./recovery { read_at }
 import ./streams { a5, block, block_size, open_image }
 
@@ -104,4 +105,26 @@ test "a probe resumes an erase, even if a stuck bus hides it at first" {
   Board.pause(20)
   var driver = with Board = LooseBus { first: 1, last: 1, byte: 0 } { flash.probe() }
   expect read_at(edit driver, 0x1000, 4) == [0xff; 4]
+}
+
+test "a byte that's misread as right already is still written" {
+  var driver = flash.probe()
+  with Board = NoisyBus { reads_left: 1 } { driver.update(0x1000, [0x5b]) }
+  expect Board.memory[0x1000] == 0x5b
+}
+
+test "a stream doesn't count a byte that's misread as right already" {
+  var driver = flash.probe()
+  driver.open_stream(0x1000, 1)
+  with Board = NoisyBus { reads_left: 1 } { driver.write_piece([0x5b]) }
+  expect driver.bytes_streamed() == 1 and Board.memory[0x1000] == 0x5b
+}
+
+test "a misread doesn't hide a bit that won't program" {
+  Board.memory[0x1000] = 0x5b
+  Board.worn_byte = WornByte { address: 0x1000, value: 0x5b }
+  var driver = flash.probe()
+  with Board = NoisyBus { reads_left: 2 } {
+    expect driver.update(0x1000, [0x5a]) fails :mismatch(0x1000)
+  }
 }
