@@ -21,13 +21,15 @@ fn full_chip() -> Chip {
 pub data LooseBus {
   first: Int,
   last: Int = Int.max_value(),
-  byte: u8,
+  byte: u8 = 0,
   opcode: u8? = none,
+  // With this it doesn't stick, and one bit of those transfers' answers is flipped instead.
+  misread_bit: Size? = none,
   transfers: Int = 0,
 }
 
-// Counts a transfer, and returns whether the chip gets it.
-fn LooseBus.connects(edit self, command: [u8]) -> Bool {
+// Counts a transfer, and returns whether the fault spares it.
+fn LooseBus.spares(edit self, command: [u8]) -> Bool {
   if @transfers > 0 or @opcode is none or @opcode == command[0] { @transfers += 1 }
   not @first <= @transfers <= @last
 }
@@ -36,11 +38,14 @@ pub LooseBus is Board {
   forward now, pause
 
   fn send(edit self, command: [u8], data: [u8]) {
-    if @connects(command) { Board.send(command, data) }
+    if @spares(command) or @misread_bit is not none { Board.send(command, data) }
   }
 
   fn receive(edit self, command: [u8], edit data: [u8]) {
-    if @connects(command) { Board.receive(command, edit data) } else { data.fill(@byte) }
+    if @spares(command) { return Board.receive(command, edit data) }
+    bit = @misread_bit else return data.fill(@byte)
+    Board.receive(command, edit data)
+    data[bit / 8 % data.size] ^= 1 << (bit % 8)
   }
 }
 

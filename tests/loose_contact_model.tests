@@ -3,10 +3,10 @@
 import flash { Driver }
 import random { Rng }
 import flash/board { Board }
-import flash/simulator { Chip }
-import ./loose_contact { LooseBus }
-import ./recovery { read_at }
-import ./worlds { any_address, any_chip, any_update }
+import flash/simulator { Chip, WornByte }
+import ./loose_contact { LooseBus, has_work_left }
+import ./recovery { plan_glitch, read_at }
+import ./worlds { Update, any_address, any_chip, any_update }
 
 with Board = Chip.new()
 
@@ -15,6 +15,11 @@ fn any_spell(edit rng: Rng, transfers: Int) -> LooseBus {
   first = 1 + rng.below(transfers)
   byte: u8 = if rng.chance(0.5) { 0 } else { 0xff }
   LooseBus { first, last: first + rng.below(1 << rng.below(12)), byte }
+}
+
+fn any_misread(edit rng: Rng, transfers: Int) -> LooseBus {
+  first = 1 + rng.below(transfers)
+  LooseBus { first, last: first, misread_bit: rng.below(64) }
 }
 
 fn maybe_read(edit rng: Rng, edit reader: flash.Reader, capacity: Int) {
@@ -61,7 +66,14 @@ test "however earlier calls ended, one on a healthy bus keeps to the data sheet 
       memory = copy Board.memory
       Board.is_lenient = rng.chance(0.6)
       if Board.is_lenient {
-        with Board = any_spell(edit rng, 1 << rng.below(9)) {
+        reach = 1 << rng.below(9)
+        bus = if rng.chance(0.7) {
+          any_spell(edit rng, reach)
+        } else {
+          any_misread(edit rng, reach)
+        }
+
+        with Board = take bus {
           any_call(edit rng, edit driver, memory, edit not_given) catch _ {}
         }
       } else {
@@ -69,4 +81,110 @@ test "however earlier calls ended, one on a healthy bus keeps to the data sheet 
       }
     }
   }
+}
+
+// Returns an update that a fault could often make seem done. Its bytes or the chip's may be those
+// that a stuck bus gives, or they may differ in one bit, which may be worn.
+fn any_deceptive_update(edit rng: Rng) -> Update {
+  var update = any_update(edit rng, Board.memory)
+  update.data.truncate(1 << rng.below(9))
+  if update.data.is_empty() { return update }
+  at = rng.below(update.data.size)
+  byte: u8 = if rng.chance(0.5) { 0 } else { 0xff }
+  match rng.below(4) {
+    0 => update.data.fill(byte)
+    1 => Board.memory.fill(byte)
+    2 => {
+      Board.memory[update.address..][..update.data.size].copy_from(update.data)
+      update.data[at] ^= 1 << rng.below(8)
+    }
+    else => {}
+  }
+
+  address = update.address + at
+  if rng.chance(0.2) {
+    Board.worn_byte = WornByte { address, value: Board.memory[address] }
+  }
+
+  update
+}
+
+// Makes the update on a bus that glitches. If that leaves neighbors at risk, a byte in their block
+// may also lose its bits, so that a recovery has to erase.
+fn interrupt(edit rng: Rng, edit driver: Driver, update: Update) {
+  plan_glitch(edit rng)
+  driver.update(update.address, update.data) catch _ {}
+  Board.glitch = none
+  if driver.needs_recovery() and Board.erased.last() is some(block) and rng.chance(0.3) {
+    is_at_risk = block.address + block.size >= update.address + update.data.size
+    if is_at_risk { Board.memory[block.address + block.size - 1] = 0 }
+  }
+}
+
+type Call = update | log_entry | piece | recovery
+
+// Makes the call that a seed stands for, on this bus. It has to fail or be right, and a recovery on
+// the mended bus then has to leave every neighbor as it was.
+fn check_call(seed: u64, edit bus: LooseBus) {
+  var rng = random.new(seed)
+  with Board = any_chip(edit rng) {
+    var driver = flash.probe()
+    update = any_deceptive_update(edit rng)
+    expected = update.applied_to(Board.memory)
+    call = Call.all[rng.below(Call.all.size)]
+    match call {
+      :update => {}
+      :log_entry => driver.open_stream(0, min(update.address, 1))
+      :piece => driver.open_stream(update.address, update.data.size)
+      :recovery => interrupt(edit rng, edit driver, update)
+    }
+
+    Board.is_lenient = true
+    has_reads = rng.chance(0.5)
+    is_done = with Board = edit bus {
+      {
+        match call {
+          :update | :log_entry => driver.update_with_reads(
+            update.address,
+            update.data,
+            (edit reader) => {
+              if has_reads { maybe_read(edit rng, edit reader, expected.size) }
+            },
+          )
+          :piece => driver.write_piece_with_reads(update.data, (edit reader) => {
+            if has_reads { maybe_read(edit rng, edit reader, expected.size) }
+          })
+          :recovery => driver.recover()
+        }
+
+        true
+      } catch _ {
+        false
+      }
+    }
+
+    Board.is_lenient = false
+    if is_done and call is not :recovery { expect Board.memory == expected and not has_work_left() }
+    if is_done { expect not driver.needs_recovery() }
+    expect driver.recover() succeeds
+    expect update.applied_to(Board.memory) == expected
+
+    count = driver.bytes_streamed()
+    expect Board.memory[update.address..][..count] == update.data[..count]
+  }
+}
+
+// Checks a call with many faults, one at a time. `draw` is told how many transfers the call makes.
+fn check_faults(seed: u64, draw: fn(edit Rng, Int) -> LooseBus) {
+  var rng = random.new(~seed), healthy = LooseBus { first: Int.max_value() }
+  check_call(seed, edit healthy)
+  if healthy.transfers == 0 { return }
+  for _ in 0..100 {
+    var bus = draw(edit rng, healthy.transfers)
+    check_call(seed, edit bus)
+  }
+}
+
+test "with any one bit misread, a call fails or is right, and loses no neighbor" (seed: u64) {
+  check_faults(seed, any_misread)
 }
