@@ -89,7 +89,22 @@ pub fn Job.is_blank_at(
   @all_chunks(edit activity, address, size, on_turn, (_, found) => is_blank(found))
 }
 
+// Bytes that seem right are read again, since nothing later would show that they were misread.
 pub fn Job.compare(
+  self,
+  edit activity: Activity,
+  address: Int,
+  wanted: [u8],
+  on_turn: fn(edit Reader),
+) -> Change {
+  proved require activity.is_idle()
+
+  change = @compare_once(edit activity, address, wanted, on_turn)
+  if change is not :nothing { return change }
+  @compare_once(edit activity, address, wanted, on_turn)
+}
+
+fn Job.compare_once(
   self,
   edit activity: Activity,
   address: Int,
@@ -131,7 +146,21 @@ pub fn sets_bits(found: [u8], wanted: [u8]) -> Bool {
   bits != 0
 }
 
+// This reads twice too, or a misread could hide a byte that's wrong.
 pub fn Job.verify(
+  self,
+  edit activity: Activity,
+  address: Int,
+  wanted: [u8],
+  on_turn: fn(edit Reader),
+) {
+  proved require activity.is_idle()
+
+  @verify_once(edit activity, address, wanted, on_turn)
+  @verify_once(edit activity, address, wanted, on_turn)
+}
+
+fn Job.verify_once(
   self,
   edit activity: Activity,
   address: Int,
@@ -173,7 +202,7 @@ pub fn Job.save(
     true
   })
 
-  @verify(edit activity, address, out, on_turn)
+  @verify_once(edit activity, address, out, on_turn)
 }
 
 fn Job.wait(self, edit activity: Activity, on_turn: fn(edit Reader)) {

@@ -205,8 +205,8 @@ test "a byte that seems to need a bit set after it was checked doesn't lead to a
   Board.memory[log..][..256].fill(1)
   var driver = midway()
 
-  // The first two reads check the two pages, and the third looks at the first page again.
-  with Board = NoisyBus { reads_left: 3 } { driver.update(log, [1; 257]) }
+  // Two reads find the first page right, one checks the second, and the fourth is of the first.
+  with Board = NoisyBus { reads_left: 4 } { driver.update(log, [1; 257]) }
   expect Board.erased.size == 1 and Board.memory[log..][..257] == [1; 257]
   complete_image(edit driver)
 }
