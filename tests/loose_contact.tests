@@ -133,3 +133,38 @@ test "a misread doesn't hide a bit that won't program" {
     expect driver.update(0x1000, [0x5a]) fails :mismatch(0x1000)
   }
 }
+
+test "a bus that sticks and comes back in an update costs no neighbor" {
+  var driver = flash.probe()
+  (first, last) = each((2, 33), (2, 17), (2, 34), (18, 40), (1, 2000), (36, 36), (900, 1000))
+  Board.is_lenient = true
+  is_done = with Board = LooseBus { first, last, byte: each(0, 0xff) } {
+    {
+      small_update(edit driver, has_reads: each(false, true))
+      true
+    } catch _ {
+      false
+    }
+  }
+
+  Board.is_lenient = false
+  expect not is_done or Board.memory[0x1000..0x1010] == a5(16)
+  expect driver.recover() succeeds
+  expect has_all_neighbors() and Board.memory.count(byte => byte != 0x5a) <= 16
+}
+
+test "a wipe doesn't succeed because its first reads or its program met a stuck bus" {
+  var driver = flash.probe()
+  bus = each(
+    LooseBus { first: 1, last: 1, byte: 0xff },
+    LooseBus { first: 1, last: 2, byte: 0xff },
+    LooseBus { first: 1, last: 3, byte: 0, opcode: 0x02 },
+  )
+
+  wiped = [bus.byte; 6]
+  with Board = take bus {
+    driver.update(0x1000, wiped) catch _ { return }
+  }
+
+  expect Board.memory[0x1000..0x1006] == wiped
+}
