@@ -188,3 +188,9 @@ fn check_faults(seed: u64, draw: fn(edit Rng, Int) -> LooseBus) {
 test "with any one bit misread, a call fails or is right, and loses no neighbor" (seed: u64) {
   check_faults(seed, any_misread)
 }
+
+test "with any one spell of a stuck bus, a call fails or is right, and loses no neighbor" (
+  seed: u64,
+) {
+  check_faults(seed, any_spell)
+}
