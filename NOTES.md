@@ -19,7 +19,7 @@
 14. An update that I make while a stream is open never erases, and one that's refused writes nothing.
 15. However such an update ends, the stream stays open, and keeps its count and all the bytes that I've given it.
 16. A call whose bus is healthy throughout sends the chip nothing that its data sheet forbids, however earlier calls ended.
-17. One misread bit never lets an update, a piece or a recovery succeed with a wrong byte on the chip, or lose a neighbor beyond recovery.
+17. One spell of a stuck bus, or one misread bit, never lets an update, a piece or a recovery succeed with a wrong byte on the chip, or lose a neighbor beyond recovery.
 
 ## Other rules
 - A chip whose parameter table is damaged or makes no sense is refused, even if the flaw is in an erase that would be left unused. There's no table of known chips to fall back on.

@@ -113,7 +113,7 @@ fn compare(start: Int, end: Int) -> Text {
 fn main() {
   Console.print("all differs: {compare(0, 65_536)}")  // all differs: stream 376 ms, update 366 ms
   Console.print("one byte: {compare(0, 1)}")  // one byte: stream 376 ms, update 78 ms
-  Console.print("all but 4 KiB: {compare(4096, 65_536)}")  // all but 4 KiB: stream 643 ms, update 367 ms
+  Console.print("all but 4 KiB: {compare(4096, 65_536)}")  // all but 4 KiB: stream 644 ms, update 367 ms
 }
 ```
 

@@ -50,11 +50,19 @@ fn status_bits() -> u8 {
 pub fn read_table(edit out: [u8]) { receive([opcodes.read_table, 0, 0, 0], edit out) }
 
 // A stuck bus reads as all ones or all zeros, which could pass for the bytes that are wanted. So
-// after the reads that a success rests on, the idle chip is asked for bytes that are neither.
+// the chip is asked for bytes that are neither. It mustn't be busy.
 pub fn check_chip_answers() {
   var found = [u8(0); parameters.signature.size]
   read_table(edit found)
   if found[..] != parameters.signature.bytes { fail Problem.no_answer }
+}
+
+// Checks the same, but reports a stuck bus as a write would. One that's stuck at 0 can't enable it.
+pub fn check_chip_answers_before_write() {
+  check_chip_answers() catch :no_answer {
+    enable_writes()
+    fail Problem.no_answer
+  }
 }
 
 pub fn read_data(chip: Parameters, address: Int, edit out: [u8]) {

@@ -89,7 +89,8 @@ pub fn Job.is_blank_at(
   @all_chunks(edit activity, address, size, on_turn, (_, found) => is_blank(found))
 }
 
-// Bytes that seem right are read again, since nothing later would show that they were misread.
+// Bytes that seem right are read again, since nothing later would show that they were misread. The
+// chip has to answer in between, so that one spell of a stuck bus can't cover both reads.
 pub fn Job.compare(
   self,
   edit activity: Activity,
@@ -101,6 +102,7 @@ pub fn Job.compare(
 
   change = @compare_once(edit activity, address, wanted, on_turn)
   if change is not :nothing { return change }
+  commands.check_chip_answers()
   @compare_once(edit activity, address, wanted, on_turn)
 }
 
@@ -146,7 +148,7 @@ pub fn sets_bits(found: [u8], wanted: [u8]) -> Bool {
   bits != 0
 }
 
-// This reads twice too, or a misread could hide a byte that's wrong.
+// This reads twice in the same way, or a fault on the bus could hide a byte that's wrong.
 pub fn Job.verify(
   self,
   edit activity: Activity,
@@ -157,6 +159,7 @@ pub fn Job.verify(
   proved require activity.is_idle()
 
   @verify_once(edit activity, address, wanted, on_turn)
+  commands.check_chip_answers()
   @verify_once(edit activity, address, wanted, on_turn)
 }
 
@@ -183,7 +186,8 @@ fn Job.verify_once(
   })
 }
 
-// Copies bytes from the chip, and reads them again, since this will soon be the only copy.
+// Copies bytes from the chip, and reads them again once it has answered, since this will soon be
+// the only copy.
 pub fn Job.save(
   self,
   edit activity: Activity,
@@ -202,6 +206,7 @@ pub fn Job.save(
     true
   })
 
+  commands.check_chip_answers_before_write()
   @verify_once(edit activity, address, out, on_turn)
 }
 

@@ -114,12 +114,8 @@ pub fn Workspace.update_beside(
   job = Job { chip, address, data, held_back, given: stream.given, stream_end: stream.end }
   found = survey_sector(edit activity, job, address, job.end(), on_turn)
   if found.needs_erase {
-    // A stuck bus can seem to need a bit set. Any other update would then fail to enable writes.
-    commands.check_chip_answers() catch :no_answer {
-      commands.enable_writes()
-      fail Problem.no_answer
-    }
-
+    // A stuck bus can seem to need a bit set, and that has to fail as any other update would.
+    commands.check_chip_answers_before_write()
     fail Problem.update_in_stream
   }
 

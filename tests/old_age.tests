@@ -109,8 +109,9 @@ test "each late erase or program times out, and a bus error between tries undoes
   with Board = old_chip(11, 11, each(stuck_at_0, stuck_at_1)) {
     var driver = after_late_update(), timeouts = 1
 
-    // On a chip that's ready, the seventh transfer of a try can be its program or its erase.
-    delay = each(1..=7)
+    // On a chip that's ready, the seventh transfer of a try can be its program, or the eighth its
+    // erase.
+    delay = each(1..=8)
     for _ in 0..25 {
       Board.pause(45_000)
       Board.chip.glitch = Glitch { transfer: Board.chip.transfers + delay, arrives: false }
@@ -142,7 +143,7 @@ test "a bit that's lost between tries gets an erase, and the pages that were bac
     Board.chip.memory[0x1100] = 0x58
 
     // The bus fails before the erase, on it, or in a poll after it.
-    Board.chip.glitch = Glitch { transfer: Board.chip.transfers + each(1..12), arrives: true }
+    Board.chip.glitch = Glitch { transfer: Board.chip.transfers + each(1..13), arrives: true }
     expect driver.recover() fails :bus_error
     expect recover_within(edit driver, 20) succeeds
     expect Board.chip.memory[0x1010..0x2000].all(byte => byte == 0x5a)
