@@ -5,6 +5,7 @@ import random { Rng }
 import flash/board { Board, Micros }
 import flash/simulator { Chip, Glitch }
 import ./faults { BreakingBus }
+import ./loose_contact { LooseBus }
 import ./worlds { Update, any_chip, any_update }
 
 // The bits of `mask` in this byte stay as they are in `value`.
@@ -145,6 +146,23 @@ test "a bit that's lost between tries gets an erase, and the pages that were bac
     // The bus fails before the erase, on it, or in a poll after it.
     Board.chip.glitch = Glitch { transfer: Board.chip.transfers + each(1..13), arrives: true }
     expect driver.recover() fails :bus_error
+    expect recover_within(edit driver, 20) succeeds
+    expect Board.chip.memory[0x1010..0x2000].all(byte => byte == 0x5a)
+  }
+}
+
+test "a program or an erase that a stuck bus swallows isn't counted as tried" {
+  with Board = old_chip(11, 11, stuck_at_0) {
+    Board.stuck = []
+    var driver = after_late_update()
+    Board.pause(45_000)
+    opcode: u8 = each(0x02, 0x20)
+    if opcode == 0x20 {
+      expect driver.recover() fails :timed_out
+      Board.chip.memory[0x1100] = 0x58
+    }
+
+    with Board = LooseBus { first: 1, last: 1, opcode } { expect driver.recover() fails _ }
     expect recover_within(edit driver, 20) succeeds
     expect Board.chip.memory[0x1010..0x2000].all(byte => byte == 0x5a)
   }
