@@ -202,7 +202,7 @@ fn any_old_chip(edit rng: Rng, take chip: Chip, update: Update) -> OldChip {
   OldChip { chip, erase_slowdown, program_slowdown, stuck }
 }
 
-// Tries a recovery on a bus that may glitch, or stick until the call is over.
+// Tries a recovery on a bus that may glitch, stick until the call is over, or stick for a spell.
 fn recover_on_bad_bus(edit rng: Rng, edit old_chip: OldChip, edit driver: Driver) {
   // Otherwise the fault would nearly always hit the polls of the work that was left over.
   if rng.chance(0.8) {
@@ -210,31 +210,40 @@ fn recover_on_bad_bus(edit rng: Rng, edit old_chip: OldChip, edit driver: Driver
   }
 
   delay = rng.below(1 << rng.below(8))
-  if rng.chance(0.5) {
-    transfer = old_chip.chip.transfers + 1 + delay
-    old_chip.chip.glitch = Glitch { transfer, arrives: rng.chance(0.5) }
-    with Board = edit old_chip {
-      driver.recover() catch _ {}
-    }
-
-    old_chip.chip.glitch = none
-  } else {
-    with Board = edit old_chip {
-      byte: u8 = if rng.chance(0.5) { 0 } else { 0xff }
-      with Board = BreakingBus { transfers_left: delay, byte } {
+  byte: u8 = if rng.chance(0.5) { 0 } else { 0xff }
+  match rng.below(3) {
+    0 => {
+      transfer = old_chip.chip.transfers + 1 + delay
+      old_chip.chip.glitch = Glitch { transfer, arrives: rng.chance(0.5) }
+      with Board = edit old_chip {
         driver.recover() catch _ {}
       }
 
-      // A bus that's stuck at 0 hides a busy chip.
-      Board.pause(1_000_000)
+      old_chip.chip.glitch = none
+    }
+    1 => with Board = edit old_chip {
+      with Board = BreakingBus { transfers_left: delay, byte } {
+        driver.recover() catch _ {}
+      }
+    }
+    else => {
+      // The spell begins at or soon after the try's first read, program or erase.
+      opcodes: List<u8> = [0x03, 0x02, old_chip.chip.model.erases[0].opcode]
+      first = 1 + rng.below(1 << rng.below(4))
+      last = first + rng.below(1 << rng.below(4))
+      old_chip.chip.is_lenient = true
+      with Board = edit old_chip {
+        with Board = LooseBus { first, last, byte, opcode: opcodes[rng.below(3)] } {
+          driver.recover() catch _ {}
+        }
+      }
+
+      old_chip.chip.is_lenient = false
     }
   }
 }
 
-test "on any block that's slow and worn, enough recoveries put back all that it can hold" (
-  seed: u64,
-) {
-  var rng = random.new(seed)
+fn check_any_old_block(edit rng: Rng) {
   var chip = any_chip(edit rng), update = any_update(edit rng, chip.memory)
 
   // A slow update stops at its first command, so that usually has to be an erase.
@@ -265,4 +274,12 @@ test "on any block that's slow and worn, enough recoveries put back all that it 
   }
 
   expect update.applied_to(found) == update.applied_to(expected)
+}
+
+test "on any block that's slow and worn, enough recoveries put back all that it can hold" (
+  seed: u64,
+) {
+  // Few spells swallow just one command of a recovery that has more to do, so this takes many.
+  var rng = random.new(seed)
+  for _ in 0..30 { check_any_old_block(edit rng) }
 }
