@@ -78,6 +78,12 @@ pub fn enable_writes() {
   if (status_bits() & writes_enabled_bit) == 0 { fail Problem.write_protected }
 }
 
+// A program or an erase uses up the enabling of writes. So if that's still there once the chip is
+// ready, the command never reached it.
+pub fn check_write_arrived() {
+  if (status_bits() & writes_enabled_bit) != 0 { fail Problem.no_answer }
+}
+
 pub fn program(chip: Parameters, address: Int, data: [u8]) {
   claim before Board.send(command, sent) {
     target_of(chip, command, sent) == Span { start: address, end: address + data.size }

@@ -218,6 +218,9 @@ fn Job.wait(self, edit activity: Activity, on_turn: fn(edit Reader)) {
     take_turn(self, edit activity, on_turn)
     activity.pause()
   }
+
+  // Otherwise a recovery would count a lost command as tried, and take its bytes to be worn.
+  commands.check_write_arrived()
 }
 
 // Writes have to be enabled first.
