@@ -10,7 +10,7 @@ import ./streams { a5, block, block_size, open_image }
 
 with Board = full_chip()
 
-fn full_chip() -> Chip {
+pub fn full_chip() -> Chip {
   var chip = Chip.new()
   chip.memory.fill(0x5a)
   chip

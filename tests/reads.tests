@@ -1,6 +1,8 @@
 import flash
 import random
 import flash/board { Board }
+import flash/simulator { Glitch }
+import ./loose_contact { full_chip, has_work_left }
 import ./worlds { any_address, any_chip, any_update }
 
 test "any read at any point of an update sees the chip as the update will leave it" (seed: u64) {
@@ -35,5 +37,38 @@ test "a power cut at any point could only harm the sectors that the range touche
     driver.update_with_reads(update.address, update.data, _ => {
       expect Board.memory[..start] == before[..start] and Board.memory[end..] == before[end..]
     })
+  }
+}
+
+test "an erase finishes under reads outside the chip, even after a read that failed" {
+  with Board = full_chip() {
+    var driver = flash.probe(), out = [u8(0); 4]
+    expect driver.update_with_reads(0x1000, [0xa5; 16], (edit reader) => {
+      if Board.erased.is_empty() or Board.suspensions > 0 { return }
+
+      // The status is read, the suspension arrives, and the next transfer fails.
+      Board.pause(1000)
+      Board.glitch = Glitch { transfer: Board.transfers + 3, arrives: false }
+      expect reader.read(0x8000, edit out) fails :bus_error
+      for _ in 0..100 {
+        Board.pause(1000)
+        expect reader.read(0xf_fffe, edit out) fails :out_of_range
+      }
+
+      expect not has_work_left()
+    }) succeeds
+
+    expect Board.suspensions == 1
+  }
+}
+
+test "a read outside the chip is refused as that, even if the erase is late" {
+  with Board = full_chip() {
+    var driver = flash.probe(), out = [u8(0); 4]
+    Board.slowdown = 20
+    expect driver.update_with_reads(0x1000, [0xa5; 16], (edit reader) => {
+      Board.pause(500_000)
+      expect reader.read(0xf_fffe, edit out) fails :out_of_range
+    }) fails :timed_out
   }
 }
