@@ -67,9 +67,9 @@ pub fn Reader.read(edit self, address: Int, edit out: [u8]) fails Problem uses b
   claim before Board.send(command, sent) { is_signal(command, sent) }
 
   // The chip is only suspended with the stopwatch's leave. It isn't left that way, even if an
-  // earlier read suspended it.
+  // earlier read suspended it and this one is refused.
   claim before commands.suspend { last Stopwatch.try_suspend returned true }
-  claim if succeeds {
+  claim if succeeds or fails Problem.out_of_range or fails Problem.not_given {
     ((old @activity).is_idle() and not commands.suspend called)
       or (last commands.status returned status and status is not :suspended)
   }
