@@ -41,6 +41,7 @@
 - An urgent read waits for a program, and for an erase whose typical time is no longer than the suspend latency.
 - An erase keeps its half of the time, so after a long urgent read, the next one may wait for as long again.
 - An urgent read that fails doesn't stop the update. It may leave the erase suspended until the next read, or the end of the turn. So even a read from memory polls a chip that's at work, and can fail as a poll can.
+- An urgent read outside the chip polls too. It can fail as that poll can on a bad bus, but on a healthy one it gives `out_of_range`, even if the chip is late.
 - Only time in which an erase was surely running counts toward a timeout. So the more often a slow chip is suspended, the later it's reported.
 - A probe first lets the chip finish any work from before a reset, for up to `startup_wait`.
 

@@ -74,9 +74,14 @@ pub fn Reader.read(edit self, address: Int, edit out: [u8]) fails Problem uses b
       or (last commands.status returned status and status is not :suspended)
   }
 
-  check_range(@job.chip, address, out.size)
+  // A refused read polls for the same reason as a read from memory does, below.
+  check_range(@job.chip, address, out.size) catch e {
+    // On a healthy bus the caller hears of its own mistake, and the update reports a late chip.
+    _ = @activity.poll() catch :timed_out { false }
+    fail e
+  }
+
   if overlaps(address, out.size, @job.given, @job.stream_end) {
-    // This polls for the same reason as a read from memory does, below.
     _ = @activity.poll()
     fail Problem.not_given
   }
