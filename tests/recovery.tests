@@ -137,6 +137,20 @@ test "a recovery straight after a timeout waits for the erase" {
   expect Board.memory[10] == 1 and Board.memory[12] == 3
 }
 
+test "a recovery waits for an erase that timed out, even with no neighbors at risk" {
+  with Board = Chip.new() {
+    Board.memory.fill(0x5a)
+    var driver = flash.probe()
+    Board.slowdown = each(11, 25)
+    expect driver.update(0x1000, [0xa5; 4096]) fails :timed_out
+    expect not driver.needs_recovery()
+
+    if Board.slowdown == 25 { expect driver.recover() fails :timed_out }
+    expect driver.recover() succeeds
+    expect Board.memory[0x1000..0x2000].all(byte => byte == 0xff)
+  }
+}
+
 test "neighbors can be recovered on a chip that stays a little slow" {
   var driver = flash.probe()
   driver.update(10, [1, 2, 3])
