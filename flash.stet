@@ -100,6 +100,7 @@ pub fn Driver.read(edit self, address: Int, edit out: [u8]) fails Problem uses b
   claim @witness().keeps((old self).witness())
   claim if succeeds and @witness().byte is not :unknown { @witness_for_reads().shows(address, out) }
   claim before Board.send(command, sent) { is_signal(command, sent) }
+  claim if succeeds { @activity.is_idle() }
 
   // It never reads a byte that a stream hasn't been given, and the stream goes on.
   claim if any at in address..address + out.size { @stream.given <= at < @stream.end } { fails }
@@ -201,6 +202,7 @@ pub fn Driver.open_stream(edit self, address: Int, size: Int) fails Problem uses
   claim @witness() == (old self).witness()
   claim if old @stream.is_open() { fails and identical(self, old self) }
   claim if fails { @stream == old @stream }
+  claim if succeeds { @activity.is_idle() }
   claim if succeeds {
     @stream.start == @stream.given == address and @stream.end == address + size
   }
@@ -308,6 +310,7 @@ pub fn Driver.needs_recovery(self) -> Bool { @workspace.needs_recovery() }
 // Puts back any neighbors that a failed update left erased. It can be tried again if it fails.
 pub fn Driver.recover(edit self) fails Problem uses board.Board {
   claim @witness().keeps((old self).witness()) and (fails or not @needs_recovery())
+  claim if succeeds { @activity.is_idle() }
   claim @stream == old @stream and @held_back() == (old self).held_back()
   claim never uses Board.send except [Activity.start_program, Activity.start_erase, commands.signal]
 
