@@ -35,7 +35,7 @@
 - Plain reads don't check that the chip is still there. On a bus that has stuck since the probe, they succeed, and give all ones or all zeros, unless there's work to wait for.
 - A program or an erase that never reached the chip fails with `no_answer`, and a recovery doesn't count it as tried.
 - A program or an erase is only over once the chip has said so on a bus that's seen to work. A poll on a stuck bus fails with `no_answer`, and later calls still wait for that work, and resume it if it's suspended.
-- After a failed update or piece, `read`, `update`, `open_stream` and `recover` first wait for whatever the chip is still doing, and don't suspend it. Each call waits for up to that work's longest time, even if it has timed out before.
+- After a failed update or piece, `read`, `update`, `open_stream` and `recover` first wait for whatever the chip is still doing, and don't suspend it. A recovery does so even with no neighbors at risk. Each call waits for up to that work's longest time, even if it has timed out before.
 - There are no turns in a recovery, or while a call waits for leftover work.
 - A turn that never returns is the caller's affair, and its reads aren't refused.
 - An urgent read waits for a program, and for an erase whose typical time is no longer than the suspend latency.

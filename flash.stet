@@ -307,7 +307,8 @@ pub fn Driver.abandon_stream(edit self) uses nothing {
 // `abandon_recovery`.
 pub fn Driver.needs_recovery(self) -> Bool { @workspace.needs_recovery() }
 
-// Puts back any neighbors that a failed update left erased. It can be tried again if it fails.
+// Waits for any work that a failed update left running, and puts back any neighbors that it left
+// erased. It can be tried again if it fails.
 pub fn Driver.recover(edit self) fails Problem uses board.Board {
   claim @witness().keeps((old self).witness()) and (fails or not @needs_recovery())
   claim if succeeds { @activity.is_idle() }
@@ -324,6 +325,7 @@ pub fn Driver.recover(edit self) fails Problem uses board.Board {
     (old @workspace).erases_for_a_neighbor(old @chip, command, sent)
   }
 
+  @activity.finish()
   @workspace.recover(edit @activity, @chip)
 }
 

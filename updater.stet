@@ -443,7 +443,7 @@ pub fn Workspace.needs_recovery(self) -> Bool { @rewriter.at_risk is not none }
 // This keeps whatever earlier tries got done, so that enough of them get past a slow chip, even
 // if it's worn too.
 pub fn Workspace.recover(edit self, edit activity: Activity, chip: Parameters) {
-  proved require @suits(chip)
+  proved require @suits(chip) and activity.is_idle()
 
   claim before Board.send(command, sent) {
     stays_inside(chip, command, sent, (old self).block_at_risk())
@@ -455,7 +455,6 @@ pub fn Workspace.recover(edit self, edit activity: Activity, chip: Parameters) {
   claim if old @rewriter.at_risk is none { identical(activity, old activity) }
 
   rewrite = @rewriter.at_risk else return
-  activity.finish()
   head = @scratch[..rewrite.head_size()]
   tail = @scratch[rewrite.head_size()..rewrite.saved_size()]
   held = Job { chip, address: rewrite.start, data: [], head, tail }
