@@ -296,6 +296,10 @@ pub fn Job.write(
       and block_erased_by(@chip, command, sent) is none
   } except [on_turn]
 
+  claim before Job.program(lent, _, start, part) {
+    lent.held() == @held() and address <= start and start + part.size <= address + bytes.size
+  } except [on_turn]
+
   claim activity.witness.keeps_outside(old activity.witness, address, address + bytes.size)
   claim if succeeds { activity.witness.shows(address, bytes) }
 

@@ -453,6 +453,7 @@ pub fn Workspace.recover(edit self, edit activity: Activity, chip: Parameters) {
   claim @rewriter.at_risk is none or (fails and @rewriter.at_risk == old @rewriter.at_risk)
   claim @view(activity.witness).keeps((old self).view(old activity.witness))
   claim if old @rewriter.at_risk is none { identical(activity, old activity) }
+  claim fails or activity.is_idle()
 
   rewrite = @rewriter.at_risk else return
   head = @scratch[..rewrite.head_size()]
