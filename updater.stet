@@ -3,6 +3,7 @@
 
 part stream, proofs/updater
 
+import hint
 import ./activity { Activity }
 import ./board { Board }
 import ./commands
