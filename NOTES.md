@@ -1,6 +1,7 @@
 # Notes
 ## Open questions
-- A piece that fails on the chip or the bus closes its stream, but a bad log entry mustn't cost the download. Which holds if a piece fails while it's still waiting for a failed update's program? For now the stream stays open, and has taken none of that piece, so I give it again.
+- Should a plain or an urgent read catch a misread bit? The ticket asks that of "a call", but its rule names only updates, pieces and recoveries, and it leaves plain reads on a stuck bus as built. For now they read once, and keep their speed.
+- Does rule 2 have to hold on a faulty bus? For now a byte that seems to need a bit set is believed after one read. So a misread or a spell can cost an erase that wasn't needed, or beside a stream a refusal with `update_in_stream`. No byte is lost by it.
 
 ## Rules that must always hold
 1. After a successful update, or a stream's last piece, the range holds my bytes, and every byte outside it has kept its value.
@@ -31,11 +32,10 @@
 - After a failed update, the bytes in its range may be anything. A recovery only erases their block again if a neighbor needs a bit set, and keeps what earlier tries got done.
 - Each late erase or program is reported as `timed_out`, and the next recovery carries on after it. So if they all finish within the next call's wait, enough recoveries end in success or in a `mismatch` at a worn byte.
 - A recovery may repeat the update's erase. But once a recovery has erased and timed out, no later one erases until a try has ended in a `mismatch`, even if the fault has gone by then. The one after that starts over.
-- An update or a recovery on a bus that has stuck fails with `no_answer` if every byte seemed right.
-- Plain reads don't check that the chip is still there. On a bus that has stuck since the probe, they succeed, and give all ones or all zeros, unless there's work to wait for.
+- An update or a recovery on a bus that has stuck fails with `no_answer` if the first page that it read seemed right. One that goes straight on to a write, on a bus that's stuck at 0, fails with `write_protected`.
 - A program or an erase that never reached the chip fails with `no_answer`, and a recovery doesn't count it as tried.
-- A program or an erase is only over once the chip has said so on a bus that's seen to work. A poll on a stuck bus fails with `no_answer`, and later calls still wait for that work, and resume it if it's suspended.
-- After a failed update or piece, `read`, `update`, `open_stream` and `recover` first wait for whatever the chip is still doing, and don't suspend it. A recovery does so even with no neighbors at risk. Each call waits for up to that work's longest time, even if it has timed out before.
+- A program or an erase is only over once the chip has said so on a bus that's seen to work. So a poll on a stuck bus fails with `no_answer`, and so does a read that has work to wait for.
+- After a failed update or piece, `read`, `update`, `open_stream` and `recover` first wait for whatever the chip is still doing, and don't suspend it. Each call waits for up to that work's longest time, even if it has timed out before.
 - There are no turns in a recovery, or while a call waits for leftover work.
 - A turn that never returns is the caller's affair, and its reads aren't refused.
 - An urgent read waits for a program, and for an erase whose typical time is no longer than the suspend latency.
@@ -58,6 +58,6 @@
 
 ### Updates while a stream is open
 - A bad range is reported before `update_in_stream`.
-- A stuck bus can make an update seem to need a bit set. It then fails as it would with no stream open, and not with `update_in_stream`.
-- One that takes in the stream's range is refused without using the board. Any other has to read the chip first, so it can fail as a read can, and it has turns even if it's then refused. Reads in those give its data, as in an update that then fails.
+- A bus that stays stuck can make an update seem to need a bit set. It then fails as it would with no stream open, and not with `update_in_stream`.
+- One that takes in the stream's range is refused without using the board. Any other has to read the chip first, so it can fail as a read can.
 - In its turns, a read gives the bytes that the stream has been given, and is refused with `not_given` for the rest of that range.

@@ -1,5 +1,5 @@
 // A simulated chip on a simulated board, for tests and demos. It follows CHIP.md, shares no code
-// with the driver, and panics if it's sent a command that the data sheet forbids.
+// with the driver, and by default panics if it's sent a command that the data sheet forbids.
 
 pub module
 
