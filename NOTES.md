@@ -33,7 +33,7 @@
 - Each late erase or program is reported as `timed_out`, and the next recovery carries on after it. So if they all finish within the next call's wait, enough recoveries end in success or in a `mismatch` at a worn byte.
 - A recovery may repeat the update's erase. But once a recovery has erased and timed out, no later one erases until a try has ended in a `mismatch`, even if the fault has gone by then. The one after that starts over.
 - An update or a recovery on a bus that has stuck fails with `no_answer` if the first page that it read seemed right. One that goes straight on to a write, on a bus that's stuck at 0, fails with `write_protected`.
-- A program or an erase that never reached the chip fails with `no_answer`, and a recovery doesn't count it as tried.
+- A program or an erase that a stuck bus kept from the chip fails with `no_answer`, and a recovery doesn't count it as tried.
 - A program or an erase is only over once the chip has said so on a bus that's seen to work. So a poll on a stuck bus fails with `no_answer`, and so does a read that has work to wait for.
 - After a failed update or piece, `read`, `update`, `open_stream` and `recover` first wait for whatever the chip is still doing, and don't suspend it. Each call waits for up to that work's longest time, even if it has timed out before.
 - There are no turns in a recovery, or while a call waits for leftover work.
