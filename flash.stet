@@ -269,10 +269,16 @@ pub fn Driver.write_piece_with_reads(edit self, piece: [u8], on_turn: fn(edit Re
   ]
 
   spec touched = sectors_of(old @chip, rest.start, rest.end - rest.start)
+  claim before Board.send(command, sent) { stays_in_page(old @chip, command, sent) } except [
+    on_turn,
+  ]
+
   claim before Board.send(command, sent) {
-    stays_in_page(old @chip, command, sent)
-      and stays_inside(old @chip, command, sent, touched)
-      and erases_for_a_reason(old @chip, command, sent, rest.start, bytes)
+    stays_inside(old @chip, command, sent, touched)
+  } except [on_turn]
+
+  claim before Board.send(command, sent) {
+    erases_for_a_reason(old @chip, command, sent, rest.start, bytes)
   } except [on_turn]
 
   claim if @needs_recovery() and not (old self).needs_recovery() {
