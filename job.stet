@@ -91,7 +91,8 @@ pub fn Job.is_blank_at(
 
 // Bytes that seem right are read again, since nothing later would show that they were misread. The
 // chip has to answer in between, so that one spell of a stuck bus can't cover both reads.
-pub fn Job.compare(
+// This and `verify` are inline since a stream of tiny pieces measured twice as slow without that.
+pub inline fn Job.compare(
   self,
   edit activity: Activity,
   address: Int,
@@ -149,7 +150,7 @@ pub fn sets_bits(found: [u8], wanted: [u8]) -> Bool {
 }
 
 // This reads twice in the same way, or a fault on the bus could hide a byte that's wrong.
-pub fn Job.verify(
+pub inline fn Job.verify(
   self,
   edit activity: Activity,
   address: Int,

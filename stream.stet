@@ -221,9 +221,6 @@ fn Workspace.write_sector(
     activity.is_idle() and activity.witness.shows(stream.written, bytes)
   }
 
-  // Inside its caller, this would slow down each piece that's only held back.
-  hint.no_inline()
-
   neighbors = stream.neighbors(chip)
   job = stream.job(chip, @scratch[neighbors..], later)
 

@@ -3,7 +3,6 @@
 
 part stream, proofs/updater
 
-import hint
 import ./activity { Activity }
 import ./board { Board }
 import ./commands
