@@ -101,6 +101,17 @@ pub inline fn Job.compare(
 ) -> Change {
   proved require activity.is_idle()
 
+  claim activity.is_idle()
+  claim activity.witness.keeps(old activity.witness)
+  claim if succeeds and result is :nothing { activity.witness.shows(address, wanted) }
+  claim if succeeds and (old activity.witness).lacks_bit(address, wanted) {
+    result is :set_bits or activity.witness.byte is :misread
+  }
+
+  claim if succeeds and result is :set_bits {
+    any at in address..address + wanted.size { was_found_lacking(@chip, at, wanted[at - address]) }
+  }
+
   change = @compare_once(edit activity, address, wanted, on_turn)
   if change is not :nothing { return change }
   commands.check_chip_answers()
@@ -158,6 +169,10 @@ pub inline fn Job.verify(
   on_turn: fn(edit Reader),
 ) {
   proved require activity.is_idle()
+
+  claim activity.is_idle()
+  claim activity.witness.keeps(old activity.witness)
+  claim if succeeds { activity.witness.shows(address, wanted) }
 
   @verify_once(edit activity, address, wanted, on_turn)
   commands.check_chip_answers()
