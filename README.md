@@ -48,7 +48,7 @@ Calls fail with a `flash.Problem` (problem.stet). For real hardware, provide the
 
 **Turns.** An update goes no further until `on_turn` returns. An erase that has begun finishes however long a turn reads for, but the next step doesn't start. So a turn that reads until its queue is empty can keep an erase from ever starting, if requests arrive as fast as they're served. Make a limited number of reads in each turn, and leave the rest for the next. On a chip that can't suspend, an urgent read waits for the whole erase, and the plan takes no account of that, so only a lower `max_memory` gets you shorter erases.
 
-**Recovery.** While `needs_recovery()` is true, dropping the driver loses neighbors. A recovery can fail too, so a program that goes on should keep the driver and try again. There are no turns in a recovery, or while a call waits for work that a failed update left running.
+**Recovery.** After a failed update, the bytes in its range may be anything. While `needs_recovery()` is true, dropping the driver loses neighbors. A recovery can fail too, so a program that goes on should keep the driver and try again. There are no turns in a recovery, or while a call waits for work that a failed update left running.
 
 **When to abandon.** That depends on how the latest `recover` failed.
 - After `timed_out`, try again. On a block that has grown slow, each try gets an erase or a page further, even if the block is worn too. Allow four more tries than a sector has pages, or 20 for a usual chip. If they all time out, the chip is taking over twice its longest times, or is dead. Abandoning then loses neighbors, so first copy them out with `driver.read`, if the chip gets ready at all.
@@ -57,7 +57,7 @@ Calls fail with a `flash.Problem` (problem.stet). For real hardware, provide the
 
 A misread bit or a brief spell of a stuck bus can also make a recovery give `mismatch` at a healthy byte, and abandoning then may lose neighbors that one more recovery would have put back.
 
-**A loose contact.** A stuck bus reads as all 00 or all FF, and the chip hears nothing. If the bus sticks once in an update, a piece or a recovery, for any number of whole transfers, or one bit is misread, that call either fails or is right. If it fails, a recovery on the mended bus leaves every neighbor as it was. Later calls wait for any work that the fault hid, and resume it if it's suspended. Two or more faults in one call may not be caught. Plain and urgent reads don't check their bytes, so on a stuck bus they can succeed with all 00 or all FF, which an update would then write back like any other data.
+**A loose contact.** A stuck bus reads as all 00 or all FF, and the chip hears nothing. If the bus sticks once in an update, a piece or a recovery, for any number of whole transfers, or one bit is misread, that call either fails or is right. If it fails, a recovery on the mended bus leaves every neighbor as it was. Later calls wait for any work that the fault hid, and resume it if it's suspended. Two or more faults in one call may not be caught. Plain and urgent reads don't check their bytes, so they can give a misread bit, or all 00 or all FF on a stuck bus, which an update would then write back like any other data. A fault may cost an erase that wasn't needed, or a refusal with `update_in_stream`.
 
 **Memory.** A probe allocates one sector of scratch memory, and 16 bytes of plan for each sector of the largest block that it will erase, or 4,352 bytes for a usual chip. `max_memory` limits those, and leaves out the table, which is under 3 KB on the chip. Updates and streams also use a 256-byte buffer on the stack. A stream holds its bytes back in the scratch memory.
 
