@@ -4,9 +4,8 @@ import flash { Driver, Options }
 import flash/board { Board }
 import flash/simulator { Chip, Glitch }
 import ./faults { BreakingBus, NoisyBus }
-import ./old_age { OldChip, StuckBits }
-import ./recovery { read_at }
-import ./streams { a5, block, block_size, blocks, check_reads, open_image }
+import ./faulty_boards { OldChip, StuckBits }
+import ./helpers { a5, block, block_size, blocks, check_reads, open_image, read_at }
 
 with Board = chip_with_old_image()
 
@@ -122,12 +121,8 @@ test "an update in a sector that the range shares outlasts that sector's erase" 
 }
 
 test "a worn byte in the log fails its update, and the stream goes on" {
-  with Board = OldChip {
-    chip: chip_with_old_image(),
-    erase_slowdown: 1,
-    program_slowdown: 1,
-    stuck: [StuckBits { address: 0x8_0002, mask: 1, value: 1 }],
-  } {
+  stuck = StuckBits { address: 0x8_0002, mask: 1, value: 1 }
+  with Board = OldChip { chip: chip_with_old_image(), stuck: [stuck] } {
     var driver = midway()
     expect driver.update(log, [0; 4]) fails :mismatch(0x8_0002)
     expect driver.has_open_stream() and not driver.needs_recovery()

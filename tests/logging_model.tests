@@ -4,9 +4,8 @@ import flash { Driver, Problem }
 import random { Rng }
 import flash/board { Board }
 import flash/simulator { Chip }
-import ./recovery { plan_glitch }
-import ./stream_model { check_any_read }
-import ./worlds { Update, any_address, any_chip, any_pieces, any_update }
+import ./faulty_boards { plan_glitch }
+import ./worlds { Update, any_address, any_chip, any_pieces, any_update, check_any_read }
 
 with Board = Chip.new()
 

@@ -3,18 +3,11 @@
 
 import flash { Driver, Options }
 import flash/board { Board }
-import flash/simulator { Chip, WornByte }
+import flash/simulator { WornByte }
 import ./faults { NoisyBus }
-import ./recovery { read_at }
-import ./streams { a5, block, block_size, open_image }
+import ./helpers { a5, block, block_size, full_chip, has_work_left, open_image, read_at }
 
 with Board = full_chip()
-
-pub fn full_chip() -> Chip {
-  var chip = Chip.new()
-  chip.memory.fill(0x5a)
-  chip
-}
 
 // Passes everything on, but is stuck for the transfers from `first` to `last`. If there's an
 // `opcode`, the first command with it is transfer 1.
@@ -61,12 +54,6 @@ fn small_update(edit driver: Driver, has_reads: Bool = false) {
 }
 
 fn has_all_neighbors() -> Bool { Board.memory[0x1010..0x2000].all(byte => byte == 0x5a) }
-
-pub fn has_work_left() -> Bool {
-  var status = [u8(0)]
-  Board.receive([0x05], edit status) catch _ { panic("the bus isn't healthy") }
-  (status[0] & 0b101) != 0
-}
 
 test "a piece waits for a log entry's program that a stuck bus hid" {
   Board.memory.fill(0xff)

@@ -4,8 +4,9 @@ import flash { Driver }
 import random { Rng }
 import flash/board { Board }
 import flash/simulator { Chip, WornByte }
-import ./loose_contact { LooseBus, has_work_left }
-import ./recovery { plan_glitch, read_at }
+import ./faulty_boards { plan_glitch }
+import ./helpers { has_work_left, read_at }
+import ./loose_contact { LooseBus }
 import ./worlds { Update, any_address, any_chip, any_update }
 
 with Board = Chip.new()

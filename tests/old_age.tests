@@ -2,49 +2,12 @@
 
 import flash { Driver, Problem }
 import random { Rng }
-import flash/board { Board, Micros }
+import flash/board { Board }
 import flash/simulator { Chip, Glitch }
 import ./faults { BreakingBus }
+import ./faulty_boards { OldChip, StuckBits }
 import ./loose_contact { LooseBus }
 import ./worlds { Update, any_chip, any_update }
-
-// The bits of `mask` in this byte stay as they are in `value`.
-pub data StuckBits { address: Int, mask: u8, value: u8 }
-
-// A chip whose programs and erases each have their own slowdown. Its bits are stuck from its first
-// erase on.
-pub data OldChip {
-  chip: Chip,
-  erase_slowdown: Size,
-  program_slowdown: Size,
-  stuck: List<StuckBits>,
-}
-
-pub OldChip is Board {
-  fn send(edit self, command: [u8], data: [u8]) {
-    @chip.slowdown = if command[0] == 0x02 { @program_slowdown } else { @erase_slowdown }
-    with Board = edit @chip { Board.send(command, data) }
-  }
-
-  // The driver polls after each program and erase, so the bits are put back in time for any read.
-  fn receive(edit self, command: [u8], edit data: [u8]) {
-    if not @chip.erased.is_empty() {
-      for bits in @stuck { bits.apply(edit @chip.memory) }
-    }
-
-    with Board = edit @chip { Board.receive(command, edit data) }
-  }
-
-  fn now(self) -> Micros { @chip.micros() }
-
-  fn pause(edit self, micros: Micros) {
-    with Board = edit @chip { Board.pause(micros) }
-  }
-}
-
-fn StuckBits.apply(self, edit memory: [u8]) {
-  memory[@address] = (memory[@address] & ~@mask) | (@value & @mask)
-}
 
 // Returns the usual chip with a sector of 5A. A slowdown of 11 is 10% past the longest time.
 fn old_chip(erase_slowdown: Size, program_slowdown: Size, stuck: StuckBits) -> OldChip {

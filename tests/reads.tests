@@ -2,7 +2,7 @@ import flash
 import random
 import flash/board { Board }
 import flash/simulator { Glitch }
-import ./loose_contact { full_chip, has_work_left }
+import ./helpers { full_chip, has_work_left }
 import ./worlds { any_address, any_chip, any_update }
 
 test "any read at any point of an update sees the chip as the update will leave it" (seed: u64) {

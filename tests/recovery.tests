@@ -1,22 +1,12 @@
 import flash { Driver }
 import random
 import flash/board { Board }
-import flash/simulator { Chip, Glitch, Model, WornByte }
+import flash/simulator { Chip, Model, WornByte }
+import ./faulty_boards { plan_glitch }
+import ./helpers { read_at }
 import ./worlds { Update, any_chip, any_update }
 
 with Board = Chip.new(Model { capacity: 1 << 16 })
-
-pub fn read_at(edit driver: Driver, address: Int, size: Size) -> List<u8> {
-  var out = List.filled(size, u8(0))
-  driver.read(address, edit out)
-  out
-}
-
-// Has one of the next few hundred transfers fail, and one of the first few more often.
-pub fn plan_glitch(edit rng: random.Rng) {
-  delay = 1 + rng.below(1 << rng.below(11))
-  Board.glitch = Glitch { transfer: Board.transfers + delay, arrives: rng.chance(0.5) }
-}
 
 fn recover_and_update(edit driver: Driver, update: Update) {
   driver.recover()

@@ -3,9 +3,8 @@ import random { Rng }
 import flash/board { Board }
 import flash/simulator { Chip, Glitch }
 import ./faults { BreakingBus }
-import ./old_age { OldChip, StuckBits }
-import ./recovery { plan_glitch, read_at }
-import ./streams { a5, block, block_size, open_image }
+import ./faulty_boards { OldChip, StuckBits, plan_glitch }
+import ./helpers { a5, block, block_size, open_image, read_at }
 import ./worlds { Update, any_chip, any_pieces, any_update }
 
 with Board = Chip.new()
@@ -40,12 +39,7 @@ test "a new stream waits for an erase that timed out" {
 
 test "a bit that's stuck stops the count at its sector" {
   stuck = StuckBits { address: 0x1_2345, mask: 1, value: 0 }
-  with Board = OldChip {
-    chip: Chip.new(),
-    erase_slowdown: 1,
-    program_slowdown: 1,
-    stuck: [stuck],
-  } {
+  with Board = OldChip { chip: Chip.new(), stuck: [stuck] } {
     Board.chip.memory[block..][..block_size].fill(0)
     var driver = open_image()
     expect driver.write_piece(a5(block_size)) fails :mismatch(0x1_2345)
@@ -157,7 +151,7 @@ test "a byte that wears out in a stream's erase costs no other neighbor or count
   end = if rng.chance(0.5) { update.address } else { update.address + update.data.size }
   address = (end + rng.between(-sector, sector)).clamp(0, before.size - 1)
   stuck = StuckBits { address, mask: u8(rng.below(256)), value: u8(rng.below(256)) }
-  with Board = OldChip { chip, erase_slowdown: 1, program_slowdown: 1, stuck: [stuck] } {
+  with Board = OldChip { chip, stuck: [stuck] } {
     var driver = flash.probe(), done = 0
     problem = resume(edit driver, edit rng, update, edit done)
     expect problem == if done < update.data.size { :mismatch(address) } else { none }

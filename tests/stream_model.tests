@@ -1,11 +1,11 @@
 // Compares streams with a slow, plain account of what they should do. That weighs
 // every mix of erases for the whole rest of the range, and calls none of the driver's code.
 
-import flash { Driver, Options, Problem }
-import random { Rng }
+import flash { Options }
+import random
 import flash/board { Board }
 import flash/simulator { Block, Model }
-import ./worlds { Update, any_address, any_chip, any_pieces, any_update }
+import ./worlds { Update, any_chip, any_pieces, any_update, check_any_read }
 
 data Mix { micros: Int, first_size: Int }
 
@@ -110,28 +110,6 @@ test "any stream, however it's cut, does just the plain account's work, and keep
         erased[i - 1].address + erased[i - 1].size <= erased[i].address
       }
     }
-  }
-}
-
-// Makes a read, which often ends at or just past the last byte given. The range's bytes from
-// `given` up to `end` are still to come.
-pub fn check_any_read(
-  edit rng: Rng,
-  after: [u8],
-  given: Int,
-  end: Int,
-  read_into: fn(Int, edit [u8]) fails Problem,
-) {
-  near = if rng.chance(0.7) { given } else { end }
-  edge = (near + rng.between(-1, 1)).clamp(0, after.size)
-  a = any_address(edit rng, after.size)
-  b = if rng.chance(0.7) { edge } else { any_address(edit rng, after.size) }
-  var out = List.filled((a - b).abs(), u8(0x55))
-  if any at in min(a, b)..max(a, b) { given <= at < end } {
-    expect read_into(min(a, b), edit out) fails :not_given
-  } else {
-    expect read_into(min(a, b), edit out) succeeds
-    expect out == after[min(a, b)..max(a, b)]
   }
 }
 

@@ -1,23 +1,11 @@
-// Streams on the usual chip. "The block" is the 64 KiB at 0x10000, and "the image" fills it with
-// A5.
+// Streams on the usual chip.
 
-import flash { Driver, Options }
+import flash { Options }
 import flash/board { Board }
-import flash/simulator { Block, Chip, Glitch }
+import flash/simulator { Chip, Glitch }
+import ./helpers { a5, block, block_size, blocks, check_reads, open_image }
 
 with Board = Chip.new()
-
-pub const block = 0x1_0000
-pub const block_size = 65_536
-
-pub fn a5(size: Size) -> List<u8> { List.filled(size, u8(0xa5)) }
-
-// Returns a driver with a stream open for the image.
-pub fn open_image(options: Options = Options {}) -> Driver {
-  var driver = flash.probe(options)
-  driver.open_stream(block, block_size)
-  driver
-}
 
 fn fill_block(byte: u8) { Board.memory[block..][..block_size].fill(byte) }
 
@@ -27,11 +15,6 @@ fn write_image(piece_size: Size = 1000, options: Options = Options {}) {
   for piece in image.chunks(piece_size) { driver.write_piece(piece) }
   expect driver.bytes_streamed() == block_size and not driver.has_open_stream()
   expect Board.memory[block..][..block_size] == image
-}
-
-// Returns `count` blocks in a row.
-pub fn blocks(address: Int, size: Int, count: Size = 1) -> List<Block> {
-  List.filled_by(count, index => Block { address: address + index * size, size })
 }
 
 test "an image that sets no bit erases nothing, and programs only what differs" {
@@ -162,18 +145,6 @@ test "a stream that resumes after I give up doesn't erase again" {
   driver.write_piece(a5(61_440))
   expect Board.erased.size == erases and Board.programs == programs + 240
   expect Board.memory[block..][..block_size] == a5(block_size)
-}
-
-// Checks what reads give once the image's first 5,000 bytes have been given.
-pub fn check_reads(read_into: fn(Int, edit [u8]) fails flash.Problem) {
-  var out = List.filled(5001, u8(0))
-  expect read_into(block, edit out) fails :not_given
-  expect read_into(block + block_size - 1, edit out) fails :not_given
-  expect read_into(block + 6000, edit out[..0]) succeeds
-  expect read_into(block, edit out[..5000]) succeeds
-  expect out[..5000] == a5(5000)
-  expect read_into(0x2_0000, edit out) succeeds
-  expect out.all(byte => byte == 0xff)
 }
 
 test "reads give just the bytes that were given, in a turn during an erase and after the piece" {

@@ -1,5 +1,7 @@
-// Small chips of every shape, and updates for them, made from a generator of random numbers.
+// Small chips of every shape, and updates and reads for them, made from a generator of random
+// numbers.
 
+import flash { Problem }
 import random { Rng }
 import flash/simulator { Chip, EraseCommand, Model }
 
@@ -89,4 +91,26 @@ pub fn any_pieces(edit rng: Rng, data: [u8]) -> List<List<u8>> {
   }
 
   pieces
+}
+
+// Makes a read, which often ends at or just past the last byte given. The range's bytes from
+// `given` up to `end` are still to come.
+pub fn check_any_read(
+  edit rng: Rng,
+  after: [u8],
+  given: Int,
+  end: Int,
+  read_into: fn(Int, edit [u8]) fails Problem,
+) {
+  near = if rng.chance(0.7) { given } else { end }
+  edge = (near + rng.between(-1, 1)).clamp(0, after.size)
+  a = any_address(edit rng, after.size)
+  b = if rng.chance(0.7) { edge } else { any_address(edit rng, after.size) }
+  var out = List.filled((a - b).abs(), u8(0x55))
+  if any at in min(a, b)..max(a, b) { given <= at < end } {
+    expect read_into(min(a, b), edit out) fails :not_given
+  } else {
+    expect read_into(min(a, b), edit out) succeeds
+    expect out == after[min(a, b)..max(a, b)]
+  }
 }
