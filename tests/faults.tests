@@ -2,62 +2,22 @@ import flash
 import random
 import flash/board { Board }
 import flash/simulator { Chip, EraseCommand, Glitch, Model, WornByte }
+import ./faulty_boards { misreading_bus, stuck_bus }
 import ./worlds { any_address, any_chip, any_update }
 
 with Board = Chip.new(Model { capacity: 1 << 16 })
 
-// Passes everything on, but flips a bit in the answer to one read of the chip's memory.
-pub data NoisyBus { reads_left: Int }
-
-pub NoisyBus is Board {
-  forward send, now, pause
-
-  fn receive(edit self, command: [u8], edit data: [u8]) {
-    Board.receive(command, edit data)
-    if command[0] == 0x03 {
-      @reads_left -= 1
-      if @reads_left == 0 { data[0] ^= 1 }
-    }
-  }
-}
-
-// Passes everything on, but hears the same byte whatever the chip says.
-type StuckBus { byte: u8 }
-
-StuckBus is Board {
-  forward send, now, pause
-
-  fn receive(self, _command: [u8], edit data: [u8]) { data.fill(@byte) }
-}
-
-// Passes on this many transfers. After those, the chip hears nothing, and the bus is stuck.
-pub data BreakingBus { transfers_left: Int, byte: u8 }
-
-pub BreakingBus is Board {
-  forward now, pause
-
-  fn send(edit self, command: [u8], data: [u8]) {
-    @transfers_left -= 1
-    if @transfers_left >= 0 { Board.send(command, data) }
-  }
-
-  fn receive(edit self, command: [u8], edit data: [u8]) {
-    @transfers_left -= 1
-    if @transfers_left >= 0 { Board.receive(command, edit data) } else { data.fill(@byte) }
-  }
-}
-
 test "a probe finds no chip on a stuck bus" {
-  with Board = StuckBus { byte: 0xff } { expect flash.probe() fails :no_answer }
-  with Board = StuckBus { byte: 0x04 } { expect flash.probe() fails :no_answer }
-  with Board = StuckBus { byte: 0 } { expect flash.probe() fails :bad_table(:no_signature) }
+  with Board = stuck_bus(0xff) { expect flash.probe() fails :no_answer }
+  with Board = stuck_bus(0x04) { expect flash.probe() fails :no_answer }
+  with Board = stuck_bus(0) { expect flash.probe() fails :bad_table(:no_signature) }
 }
 
 test "a wipe doesn't succeed on a bus that has stuck since the probe" {
   var driver = flash.probe()
   driver.update(0, "secret")
   byte: u8 = each(0, 0xff)
-  with Board = StuckBus { byte } { expect driver.update(0, [byte; 6]) fails :no_answer }
+  with Board = stuck_bus(byte) { expect driver.update(0, [byte; 6]) fails :no_answer }
 }
 
 test "whenever the bus sticks, a call only succeeds if its bytes are on the chip" (seed: u64) {
@@ -70,7 +30,7 @@ test "whenever the bus sticks, a call only succeeds if its bytes are on the chip
     if rng.chance(0.5) { update.data.fill(byte) } else { Board.memory.fill(byte) }
     expected = update.applied_to(Board.memory)
 
-    var bus = BreakingBus { transfers_left: rng.below(1 << rng.below(9)), byte }
+    var bus = stuck_bus(byte, after: rng.below(1 << rng.below(9)))
     is_done = with Board = edit bus {
       {
         driver.update(update.address, update.data)
@@ -91,7 +51,7 @@ test "neighbors that are all zeros aren't taken to be back, on a bus that's stuc
   with Board = Chip.new(Model { capacity: 8, page_size: 4, program_micros: 0, erases }) {
     Board.memory.fill(0)
     var driver = flash.probe()
-    with Board = BreakingBus { transfers_left: each(0..60), byte: 0 } {
+    with Board = stuck_bus(0, after: each(0..60)) {
       driver.update(0, [1]) catch _ {}
       driver.recover() catch _ {}
     }
@@ -115,7 +75,7 @@ test "a byte that won't erase is reported, even in a page that isn't programmed"
 test "a neighbor that's misread is caught before its sector is erased" {
   var driver = flash.probe()
   driver.update(10, [0])
-  with Board = NoisyBus { reads_left: 2 } { expect driver.update(10, [1]) fails :mismatch(0) }
+  with Board = misreading_bus(nth_read: 2) { expect driver.update(10, [1]) fails :mismatch(0) }
   expect Board.erased == []
 }
 

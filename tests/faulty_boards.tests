@@ -6,6 +6,63 @@ import flash/simulator { Chip, Glitch }
 
 with Board = Chip.new()
 
+// A stuck bus reads as this byte, and the chip hears nothing. A misread flips this bit of an
+// answer, counting round again if that's too short.
+pub type Fault = stuck(u8) | misread(Size)
+
+// Which transfers a bus counts: all of them, all from the first with an opcode, or just those.
+pub type Counted = all | from_first(u8) | only(u8)
+
+// Passes everything on, but has a fault in the counted transfers from `first` to `last`.
+pub data FaultyBus {
+  fault: Fault,
+  first: Int = 1,
+  last: Int = Int.max_value(),
+  counted: Counted = :all,
+  transfers: Int = 0,
+}
+
+// Returns a bus that passes on this many transfers, and is then stuck for good.
+pub fn stuck_bus(byte: u8, after: Int = 0) -> FaultyBus {
+  FaultyBus { fault: :stuck(byte), first: after + 1 }
+}
+
+// Returns a bus that flips the low bit of the first byte, in the nth read of the chip's memory.
+pub fn misreading_bus(nth_read: Int) -> FaultyBus {
+  FaultyBus { fault: :misread(0), first: nth_read, last: nth_read, counted: :only(0x03) }
+}
+
+// Counts a transfer, and returns the fault if it's one that has it.
+fn FaultyBus.begin_transfer(edit self, opcode: u8) -> Fault? {
+  is_counted = match @counted {
+    :all => true
+    :from_first(awaited) => @transfers > 0 or opcode == awaited
+    :only(awaited) => opcode == awaited
+  }
+
+  @transfers += Int(is_counted)
+  if is_counted and @first <= @transfers <= @last { @fault } else { none }
+}
+
+pub FaultyBus is Board {
+  forward now, pause
+
+  fn send(edit self, command: [u8], data: [u8]) {
+    if @begin_transfer(command[0]) is not some(:stuck(_)) { Board.send(command, data) }
+  }
+
+  fn receive(edit self, command: [u8], edit data: [u8]) {
+    fault = @begin_transfer(command[0]) else return Board.receive(command, edit data)
+    match fault {
+      :stuck(byte) => data.fill(byte)
+      :misread(bit) => {
+        Board.receive(command, edit data)
+        data[bit / 8 % data.size] ^= 1 << (bit % 8)
+      }
+    }
+  }
+}
+
 // The bits of `mask` in this byte stay as they are in `value`.
 pub data StuckBits { address: Int, mask: u8, value: u8 }
 

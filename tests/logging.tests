@@ -3,8 +3,7 @@
 import flash { Driver, Options }
 import flash/board { Board }
 import flash/simulator { Chip, Glitch }
-import ./faults { BreakingBus, NoisyBus }
-import ./faulty_boards { OldChip, StuckBits }
+import ./faulty_boards { OldChip, StuckBits, misreading_bus, stuck_bus }
 import ./helpers { a5, block, block_size, blocks, check_reads, open_image, read_at }
 
 with Board = chip_with_old_image()
@@ -188,7 +187,7 @@ test "on a bus that has stuck, an update fails as it would with no stream open" 
   )
 
   var driver = midway(), other = flash.probe()
-  with Board = BreakingBus { transfers_left: 0, byte } {
+  with Board = stuck_bus(byte) {
     expect driver.update(log, [wanted]) fails e and e == problem
     expect other.update(log, [wanted]) fails e and e == problem
   }
@@ -201,7 +200,7 @@ test "a byte that seems to need a bit set after it was checked doesn't lead to a
   var driver = midway()
 
   // Two reads find the first page right, one checks the second, and the fourth is of the first.
-  with Board = NoisyBus { reads_left: 4 } { driver.update(log, [1; 257]) }
+  with Board = misreading_bus(nth_read: 4) { driver.update(log, [1; 257]) }
   expect Board.erased.size == 1 and Board.memory[log..][..257] == [1; 257]
   complete_image(edit driver)
 }

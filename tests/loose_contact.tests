@@ -4,45 +4,14 @@
 import flash { Driver, Options }
 import flash/board { Board }
 import flash/simulator { WornByte }
-import ./faults { NoisyBus }
+import ./faulty_boards { Counted, FaultyBus, misreading_bus }
 import ./helpers { a5, block, block_size, full_chip, has_work_left, open_image, read_at }
 
 with Board = full_chip()
 
-// Passes everything on, but is stuck for the transfers from `first` to `last`. If there's an
-// `opcode`, the first command with it is transfer 1.
-pub data LooseBus {
-  first: Int,
-  last: Int = Int.max_value(),
-  byte: u8 = 0,
-  opcode: u8? = none,
-  // With this it doesn't stick, and one bit of those transfers' answers is flipped instead.
-  misread_bit: Size? = none,
-  transfers: Int = 0,
+fn stuck_after(opcode: u8) -> FaultyBus {
+  FaultyBus { fault: :stuck(0), first: 2, counted: :from_first(opcode) }
 }
-
-// Counts a transfer, and returns whether the fault spares it.
-fn LooseBus.spares(edit self, command: [u8]) -> Bool {
-  if @transfers > 0 or @opcode is none or @opcode == command[0] { @transfers += 1 }
-  not @first <= @transfers <= @last
-}
-
-pub LooseBus is Board {
-  forward now, pause
-
-  fn send(edit self, command: [u8], data: [u8]) {
-    if @spares(command) or @misread_bit is not none { Board.send(command, data) }
-  }
-
-  fn receive(edit self, command: [u8], edit data: [u8]) {
-    if @spares(command) { return Board.receive(command, edit data) }
-    bit = @misread_bit else return data.fill(@byte)
-    Board.receive(command, edit data)
-    data[bit / 8 % data.size] ^= 1 << (bit % 8)
-  }
-}
-
-fn stuck_after(opcode: u8) -> LooseBus { LooseBus { first: 2, byte: 0, opcode } }
 
 fn small_update(edit driver: Driver, has_reads: Bool = false) {
   var out = [u8(0); 4]
@@ -95,20 +64,20 @@ test "a probe resumes an erase, even if a stuck bus hides it at first" {
   Board.send([0x20, 0, 0x10, 0], [])
   Board.send([0x75], [])
   Board.pause(20)
-  var driver = with Board = LooseBus { first: 1, last: 1, byte: 0 } { flash.probe() }
+  var driver = with Board = FaultyBus { fault: :stuck(0), last: 1 } { flash.probe() }
   expect read_at(edit driver, 0x1000, 4) == [0xff; 4]
 }
 
 test "a byte that's misread as right already is still written" {
   var driver = flash.probe()
-  with Board = NoisyBus { reads_left: 1 } { driver.update(0x1000, [0x5b]) }
+  with Board = misreading_bus(nth_read: 1) { driver.update(0x1000, [0x5b]) }
   expect Board.memory[0x1000] == 0x5b
 }
 
 test "a stream doesn't count a byte that's misread as right already" {
   var driver = flash.probe()
   driver.open_stream(0x1000, 1)
-  with Board = NoisyBus { reads_left: 1 } { driver.write_piece([0x5b]) }
+  with Board = misreading_bus(nth_read: 1) { driver.write_piece([0x5b]) }
   expect driver.bytes_streamed() == 1 and Board.memory[0x1000] == 0x5b
 }
 
@@ -116,7 +85,7 @@ test "a misread doesn't hide a bit that won't program" {
   Board.memory[0x1000] = 0x5b
   Board.worn_byte = WornByte { address: 0x1000, value: 0x5b }
   var driver = flash.probe()
-  with Board = NoisyBus { reads_left: 2 } {
+  with Board = misreading_bus(nth_read: 2) {
     expect driver.update(0x1000, [0x5a]) fails :mismatch(0x1000)
   }
 }
@@ -125,7 +94,7 @@ test "a bus that sticks and comes back in an update costs no neighbor" {
   var driver = flash.probe()
   (first, last) = each((2, 33), (2, 17), (2, 34), (18, 40), (1, 2000), (36, 36), (900, 1000))
   Board.is_lenient = true
-  is_done = with Board = LooseBus { first, last, byte: each(0, 0xff) } {
+  is_done = with Board = FaultyBus { fault: :stuck(each(0, 0xff)), first, last } {
     {
       small_update(edit driver, has_reads: each(false, true))
       true
@@ -142,14 +111,11 @@ test "a bus that sticks and comes back in an update costs no neighbor" {
 
 test "a wipe doesn't succeed because its first reads or its program met a stuck bus" {
   var driver = flash.probe()
-  bus = each(
-    LooseBus { first: 1, last: 1, byte: 0xff },
-    LooseBus { first: 1, last: 2, byte: 0xff },
-    LooseBus { first: 1, last: 3, byte: 0, opcode: 0x02 },
-  )
+  (byte, last, counted): (u8, Int, Counted) =
+    each((0xff, 1, :all), (0xff, 2, :all), (0, 3, :from_first(0x02)))
 
-  wiped = [bus.byte; 6]
-  with Board = take bus {
+  wiped = [byte; 6]
+  with Board = FaultyBus { fault: :stuck(byte), last, counted } {
     driver.update(0x1000, wiped) catch _ { return }
   }
 

@@ -4,23 +4,22 @@ import flash { Driver }
 import random { Rng }
 import flash/board { Board }
 import flash/simulator { Chip, WornByte }
-import ./faulty_boards { plan_glitch }
+import ./faulty_boards { FaultyBus, plan_glitch }
 import ./helpers { has_work_left, read_at }
-import ./loose_contact { LooseBus }
 import ./worlds { Update, any_address, any_chip, any_update }
 
 with Board = Chip.new()
 
 // The spell begins within this many transfers, and may outlast the call.
-fn any_spell(edit rng: Rng, transfers: Int) -> LooseBus {
+fn any_spell(edit rng: Rng, transfers: Int) -> FaultyBus {
   first = 1 + rng.below(transfers)
   byte: u8 = if rng.chance(0.5) { 0 } else { 0xff }
-  LooseBus { first, last: first + rng.below(1 << rng.below(12)), byte }
+  FaultyBus { fault: :stuck(byte), first, last: first + rng.below(1 << rng.below(12)) }
 }
 
-fn any_misread(edit rng: Rng, transfers: Int) -> LooseBus {
+fn any_misread(edit rng: Rng, transfers: Int) -> FaultyBus {
   first = 1 + rng.below(transfers)
-  LooseBus { first, last: first, misread_bit: rng.below(64) }
+  FaultyBus { fault: :misread(rng.below(64)), first, last: first }
 }
 
 fn maybe_read(edit rng: Rng, edit reader: flash.Reader, capacity: Int) {
@@ -126,7 +125,7 @@ type Call = update | log_entry | piece | recovery
 
 // Makes the call that a seed stands for, on this bus. It has to fail or be right, and a recovery on
 // the mended bus then has to leave every neighbor as it was.
-fn check_call(seed: u64, edit bus: LooseBus) {
+fn check_call(seed: u64, edit bus: FaultyBus) {
   var rng = random.new(seed)
   with Board = any_chip(edit rng) {
     var driver = flash.probe()
@@ -176,8 +175,8 @@ fn check_call(seed: u64, edit bus: LooseBus) {
 }
 
 // Checks a call with many faults, one at a time. `draw` is told how many transfers the call makes.
-fn check_faults(seed: u64, draw: fn(edit Rng, Int) -> LooseBus) {
-  var rng = random.new(~seed), healthy = LooseBus { first: Int.max_value() }
+fn check_faults(seed: u64, draw: fn(edit Rng, Int) -> FaultyBus) {
+  var rng = random.new(~seed), healthy = FaultyBus { fault: :stuck(0), first: Int.max_value() }
   check_call(seed, edit healthy)
   if healthy.transfers == 0 { return }
   for _ in 0..100 {

@@ -4,9 +4,7 @@ import flash { Driver, Problem }
 import random { Rng }
 import flash/board { Board }
 import flash/simulator { Chip, Glitch }
-import ./faults { BreakingBus }
-import ./faulty_boards { OldChip, StuckBits }
-import ./loose_contact { LooseBus }
+import ./faulty_boards { FaultyBus, OldChip, StuckBits, stuck_bus }
 import ./worlds { Update, any_chip, any_update }
 
 // Returns the usual chip with a sector of 5A. A slowdown of 11 is 10% past the longest time.
@@ -125,7 +123,10 @@ test "a program or an erase that a stuck bus swallows isn't counted as tried" {
       Board.chip.memory[0x1100] = 0x58
     }
 
-    with Board = LooseBus { first: 1, last: 1, opcode } { expect driver.recover() fails _ }
+    with Board = FaultyBus { fault: :stuck(0), last: 1, counted: :from_first(opcode) } {
+      expect driver.recover() fails _
+    }
+
     expect recover_within(edit driver, 20) succeeds
     expect Board.chip.memory[0x1010..0x2000].all(byte => byte == 0x5a)
   }
@@ -185,7 +186,7 @@ fn recover_on_bad_bus(edit rng: Rng, edit old_chip: OldChip, edit driver: Driver
       old_chip.chip.glitch = none
     }
     1 => with Board = edit old_chip {
-      with Board = BreakingBus { transfers_left: delay, byte } {
+      with Board = stuck_bus(byte, after: delay) {
         driver.recover() catch _ {}
       }
     }
@@ -194,9 +195,10 @@ fn recover_on_bad_bus(edit rng: Rng, edit old_chip: OldChip, edit driver: Driver
       opcodes: List<u8> = [0x03, 0x02, old_chip.chip.model.erases[0].opcode]
       first = 1 + rng.below(1 << rng.below(4))
       last = first + rng.below(1 << rng.below(4))
+      opcode = opcodes[rng.below(3)]
       old_chip.chip.is_lenient = true
       with Board = edit old_chip {
-        with Board = LooseBus { first, last, byte, opcode: opcodes[rng.below(3)] } {
+        with Board = FaultyBus { fault: :stuck(byte), first, last, counted: :from_first(opcode) } {
           driver.recover() catch _ {}
         }
       }

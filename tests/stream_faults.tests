@@ -2,8 +2,7 @@ import flash { Driver, Problem }
 import random { Rng }
 import flash/board { Board }
 import flash/simulator { Chip, Glitch }
-import ./faults { BreakingBus }
-import ./faulty_boards { OldChip, StuckBits, plan_glitch }
+import ./faulty_boards { OldChip, StuckBits, plan_glitch, stuck_bus }
 import ./helpers { a5, block, block_size, open_image, read_at }
 import ./worlds { Update, any_chip, any_pieces, any_update }
 
@@ -51,9 +50,7 @@ test "a sector isn't counted on a bus that has stuck, even if it seems right" {
   var driver = flash.probe()
   driver.open_stream(block, each(8192, 12_288))
   driver.write_piece([0; 4096])
-  with Board = BreakingBus { transfers_left: 0, byte: 0 } {
-    expect driver.write_piece([0; 4096]) fails :no_answer
-  }
+  with Board = stuck_bus(0) { expect driver.write_piece([0; 4096]) fails :no_answer }
 
   expect driver.bytes_streamed() == 4096 and not driver.has_open_stream()
 }
@@ -125,7 +122,7 @@ test "whenever the bus sticks, a stream only counts bytes that are on the chip" 
     byte: u8 = if rng.chance(0.5) { 0 } else { 0xff }
     if rng.chance(0.5) { update.data.fill(byte) } else { Board.memory.fill(byte) }
     before = copy Board.memory
-    problem = with Board = BreakingBus { transfers_left: rng.below(1 << rng.below(11)), byte } {
+    problem = with Board = stuck_bus(byte, after: rng.below(1 << rng.below(11))) {
       resume(edit driver, edit rng, update, edit done)
     }
 
