@@ -74,6 +74,32 @@ test "an update's turns read just the bytes that the stream was given" {
   complete_image(edit driver)
 }
 
+test "a read in an update's turn can span the chip's bytes, the update's and the stream's" {
+  Board.memory.fill(0x5a)
+  var driver = midway(), out = [u8(0); 5009], turns = 0
+  driver.update_with_reads(0xfffc, [0; 4], (edit reader) => {
+    expect reader.read(0xfff8, edit out[..5008]) succeeds
+    expect out[..4] == [0x5a; 4] and out[4..8] == [0; 4] and out[8..5008] == a5(5000)
+    expect reader.read(0xfff8, edit out) fails :not_given
+    turns += 1
+  })
+
+  expect turns > 0 and Board.memory[0xfffc..block] == [0; 4]
+}
+
+test "an update that's refused for needing a bit set has had turns that read its data" {
+  Board.memory.fill(0x5a)
+  var driver = open_image(), out = [u8(0); 4], turns = 0
+  expect driver.update_with_reads(0x8000, a5(4), (edit reader) => {
+    expect reader.read(0x8000, edit out) succeeds
+    expect out == [0xa5; 4]
+    turns += 1
+  }) fails :update_in_stream
+
+  expect turns > 0 and Board.programs == 0 and Board.erased == []
+  expect read_at(edit driver, 0x8000, 4) == [0x5a; 4] and driver.has_open_stream()
+}
+
 test "an update may be right next to the range, and not in it" {
   var driver = midway()
   transfers = Board.transfers

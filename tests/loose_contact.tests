@@ -4,8 +4,8 @@
 import flash { Driver, Options }
 import flash/board { Board }
 import flash/simulator { WornByte }
-import ./faulty_boards { Counted, FaultyBus, misreading_bus }
-import ./helpers { a5, block, block_size, full_chip, has_work_left, open_image, read_at }
+import ./faulty_boards { Counted, FaultyBus, misreading_bus, stuck_bus }
+import ./helpers { a5, block, block_size, blocks, full_chip, has_work_left, open_image, read_at }
 
 with Board = full_chip()
 
@@ -88,6 +88,47 @@ test "a misread doesn't hide a bit that won't program" {
   with Board = misreading_bus(nth_read: 2) {
     expect driver.update(0x1000, [0x5a]) fails :mismatch(0x1000)
   }
+}
+
+test "a plain read doesn't check its bytes" {
+  var driver = flash.probe()
+  with Board = misreading_bus(nth_read: 1) {
+    expect read_at(edit driver, 0x8000, 4) == [0x5b, 0x5a, 0x5a, 0x5a]
+  }
+
+  byte: u8 = each(0, 0xff)
+  with Board = stuck_bus(byte) { expect read_at(edit driver, 0x8000, 4) == [byte; 4] }
+}
+
+test "an urgent read doesn't check its bytes" {
+  var driver = flash.probe(), out = [u8(0); 4]
+  driver.update_with_reads(0x1000, a5(16), (edit reader) => {
+    if Board.erased.is_empty() or Board.suspensions > 0 { return }
+    with Board = misreading_bus(nth_read: 1) { expect reader.read(0x8000, edit out) succeeds }
+  })
+
+  expect out == [0x5b, 0x5a, 0x5a, 0x5a] and Board.suspensions == 1
+  expect Board.memory[0x1000..0x1010] == a5(16) and has_all_neighbors()
+}
+
+test "a misread can cost an erase that wasn't needed, and no byte" {
+  Board.memory[0x1000] = 0x5b
+  var driver = flash.probe()
+  with Board = misreading_bus(nth_read: 1) { driver.update(0x1000, [0x53]) }
+  expect Board.erased == blocks(0x1000, 4096) and Board.memory[0x1000] == 0x53
+  expect Board.memory.count(byte => byte != 0x5a) == 1
+}
+
+test "beside a stream, a misread can cost a refusal, and a second try succeeds" {
+  Board.memory[0x1000] = 0x5b
+  var driver = open_image()
+  with Board = misreading_bus(nth_read: 1) {
+    expect driver.update(0x1000, [0x53]) fails :update_in_stream
+  }
+
+  expect Board.programs == 0 and Board.erased == []
+  driver.update(0x1000, [0x53])
+  expect Board.programs == 1 and Board.erased == [] and Board.memory[0x1000] == 0x53
 }
 
 test "a bus that sticks and comes back in an update costs no neighbor" {

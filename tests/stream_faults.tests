@@ -3,7 +3,7 @@ import random { Rng }
 import flash/board { Board }
 import flash/simulator { Chip, Glitch }
 import ./faulty_boards { OldChip, StuckBits, plan_glitch, stuck_bus }
-import ./helpers { a5, block, block_size, open_image, read_at }
+import ./helpers { a5, block, block_size, blocks, open_image, read_at }
 import ./worlds { Update, any_chip, any_pieces, any_update }
 
 with Board = Chip.new()
@@ -36,13 +36,29 @@ test "a new stream waits for an erase that timed out" {
   expect Board.memory[block..][..4096].all(byte => byte == 0xff)
 }
 
+test "a new stream that can't outwait such an erase doesn't open, and leaves the count" {
+  Board.memory.fill(0x5a)
+  var driver = flash.probe()
+  driver.open_stream(block, 8192)
+  driver.write_piece([0x5a; 4096])
+  Board.slowdown = 25
+  expect driver.write_piece(a5(4096)) fails :timed_out
+  expect driver.open_stream(0x1_1000, 4096) fails :timed_out
+  expect not driver.has_open_stream() and driver.bytes_streamed() == 4096
+
+  expect driver.open_stream(0x1_1000, 4096) succeeds
+  expect driver.bytes_streamed() == 0
+}
+
 test "a bit that's stuck stops the count at its sector" {
   stuck = StuckBits { address: 0x1_2345, mask: 1, value: 0 }
   with Board = OldChip { chip: Chip.new(), stuck: [stuck] } {
-    Board.chip.memory[block..][..block_size].fill(0)
+    old_byte: u8 = each(0, 0x5a)
+    Board.chip.memory[block..][..block_size].fill(old_byte)
     var driver = open_image()
     expect driver.write_piece(a5(block_size)) fails :mismatch(0x1_2345)
     expect driver.bytes_streamed() == 8192 and not driver.has_open_stream()
+    expect Board.chip.erased == blocks(block, 65_536) + blocks(0x1_2000, 4096)
   }
 }
 

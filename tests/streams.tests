@@ -189,3 +189,29 @@ test "an erase finishes under endless refused reads, even after a read that fail
 
   expect Board.suspensions == 1
 }
+
+test "a sector with neighbors on both sides is read from memory in every turn of its piece" {
+  Board.memory.fill(0x5a)
+  var driver = flash.probe(), out = [u8(0); 4096], expected = [u8(0x5a); 4096], turns = 0
+  expected[256..456].fill(0xa5)
+  driver.open_stream(0x1100, 200)
+  driver.write_piece(a5(100))
+  driver.write_piece_with_reads(a5(100), (edit reader) => {
+    expect reader.read(0x1000, edit out) succeeds
+    expect out == expected
+    turns += 1
+  })
+
+  expect turns > 0 and driver.bytes_streamed() == 200
+  expect Board.erased == blocks(0x1000, 4096) and Board.programs == 17 and Board.suspensions == 0
+}
+
+test "a bad range is reported before a second stream, and even an empty one is refused" {
+  Board.memory.fill(0x5a)
+  var driver = open_image()
+  driver.write_piece(a5(5000))
+  expect driver.open_stream(0x8_0000, 0) fails :second_stream
+  expect driver.open_stream(0x8_0000, -1) fails :out_of_range
+  expect driver.open_stream(0xf_ffff, 2) fails :out_of_range
+  expect driver.has_open_stream() and driver.bytes_streamed() == 4096
+}
