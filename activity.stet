@@ -3,6 +3,7 @@
 
 import ./board { Board, Micros }
 import ./commands
+import ./contact
 import ./parameters { Erase, Parameters, Suspend, Timing }
 import ./problem { Problem }
 import ./stopwatch { Stopwatch }
@@ -117,7 +118,7 @@ pub fn Activity.poll(edit self) -> Bool {
 
   // The clock is read first, or an interrupt after the status could make finished work look late.
   now = Board.now()
-  match commands.checked_status() {
+  match contact.confirmed_status() {
     :ready => {
       @work = none
       return true

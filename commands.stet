@@ -1,4 +1,5 @@
-// The chip's commands, as they go over the bus. Nothing here waits for the chip.
+// The chip's commands, as they go over the bus. Nothing here waits for the chip, and contact.stet
+// says when an answer can be believed.
 
 import ./board { Board }
 import ./opcodes
@@ -29,15 +30,6 @@ pub fn status() -> Status {
   if (bits & suspended_bit) != 0 { :suspended } else { :ready }
 }
 
-// A bus that's stuck at 0 reads as a chip that's ready, so that's only believed if the chip then
-// answers. A suspended chip answers too, so the status is read again on the bus that has come back.
-pub fn checked_status() -> Status {
-  first = status()
-  if first is not :ready { return first }
-  check_chip_answers()
-  status()
-}
-
 fn status_bits() -> u8 {
   var answer = [u8(0)]
   receive([opcodes.read_status], edit answer)
@@ -49,22 +41,6 @@ fn status_bits() -> u8 {
 
 pub fn read_table(edit out: [u8]) { receive([opcodes.read_table, 0, 0, 0], edit out) }
 
-// A stuck bus reads as all ones or all zeros, which could pass for the bytes that are wanted. So
-// the chip is asked for bytes that are neither. It mustn't be busy.
-pub fn check_chip_answers() {
-  var found = [u8(0); parameters.signature.size]
-  read_table(edit found)
-  if found[..] != parameters.signature.bytes { fail Problem.no_answer }
-}
-
-// Checks the same, but reports a stuck bus as a write would. One that's stuck at 0 can't enable it.
-pub fn check_chip_answers_before_write() {
-  check_chip_answers() catch :no_answer {
-    enable_writes()
-    fail Problem.no_answer
-  }
-}
-
 pub fn read_data(chip: Parameters, address: Int, edit out: [u8]) {
   claim if succeeds { was_read(chip, address, out) }
 
@@ -75,14 +51,10 @@ pub fn read_data(chip: Parameters, address: Int, edit out: [u8]) {
 // This has to come before each program or erase.
 pub fn enable_writes() {
   signal(opcodes.enable_writes)
-  if (status_bits() & writes_enabled_bit) == 0 { fail Problem.write_protected }
+  if not are_writes_enabled() { fail Problem.write_protected }
 }
 
-// A program or an erase uses up the enabling of writes. So if that's still there once the chip is
-// ready, the command never reached it.
-pub fn check_write_arrived() {
-  if (status_bits() & writes_enabled_bit) != 0 { fail Problem.no_answer }
-}
+pub fn are_writes_enabled() -> Bool { (status_bits() & writes_enabled_bit) != 0 }
 
 pub fn program(chip: Parameters, address: Int, data: [u8]) {
   claim before Board.send(command, sent) {

@@ -83,7 +83,11 @@ pub fn probe(options: Options = Options {}) -> Driver fails Problem uses board.B
   claim if succeeds { result.workspace.memory() <= options.max_memory }
 
   finish_earlier_work(options)
-  chip = updater.fit_to_memory(read_parameters(options), options.max_memory)
+  table_size = read_table_size()
+
+  // The bus is only now seen to work. If it was stuck, it may have hidden a suspended erase.
+  finish_earlier_work(options)
+  chip = updater.fit_to_memory(read_parameters(table_size), options.max_memory)
   workspace = Workspace.new(chip)
   Driver {
     chip,
@@ -354,17 +358,14 @@ fn finish_earlier_work(options: Options) {
   }
 }
 
-fn read_parameters(options: Options) -> Parameters {
-  {
-    var bytes = List.filled(parameters.header_size, u8(0))
-    commands.read_table(edit bytes)
-    bytes.grow_to(parameters.table_size(bytes), 0)
+fn read_table_size() -> Size {
+  var header = [u8(0); parameters.header_size]
+  commands.read_table(edit header)
+  parameters.table_size(header) catch flaw { fail Problem.bad_table(flaw) }
+}
 
-    // The bus is only now seen to work. If it was stuck, it may have hidden a suspended erase.
-    finish_earlier_work(options)
-    commands.read_table(edit bytes)
-    parameters.parse(bytes)
-  } catch Flaw(flaw) {
-    fail Problem.bad_table(flaw)
-  }
+fn read_parameters(table_size: Size) -> Parameters {
+  var bytes = List.filled(table_size, u8(0))
+  commands.read_table(edit bytes)
+  parameters.parse(bytes) catch flaw { fail Problem.bad_table(flaw) }
 }

@@ -4,6 +4,7 @@
 import ./activity { Activity }
 import ./board { Board }
 import ./commands
+import ./contact
 import ./parameters { Erase, Parameters }
 import ./problem { Problem }
 import ./reader { Reader, take_turn }
@@ -89,8 +90,8 @@ pub fn Job.is_blank_at(
   @all_chunks(edit activity, address, size, on_turn, (_, found) => is_blank(found))
 }
 
-// Bytes that seem right are read again, since nothing later would show that they were misread. The
-// chip has to answer in between, so that one spell of a stuck bus can't cover both reads.
+// Bytes that seem right are read again, since nothing later would show that they were misread
+// (contact.stet).
 // This and `verify` are inline since a stream of tiny pieces measured twice as slow without that.
 pub inline fn Job.compare(
   self,
@@ -114,7 +115,7 @@ pub inline fn Job.compare(
 
   change = @compare_once(edit activity, address, wanted, on_turn)
   if change is not :nothing { return change }
-  commands.check_chip_answers()
+  contact.check_chip_answers()
   @compare_once(edit activity, address, wanted, on_turn)
 }
 
@@ -175,7 +176,7 @@ pub inline fn Job.verify(
   claim if succeeds { activity.witness.shows(address, wanted) }
 
   @verify_once(edit activity, address, wanted, on_turn)
-  commands.check_chip_answers()
+  contact.check_chip_answers()
   @verify_once(edit activity, address, wanted, on_turn)
 }
 
@@ -222,7 +223,7 @@ pub fn Job.save(
     true
   })
 
-  commands.check_chip_answers_before_write()
+  contact.check_chip_answers_or_try_enabling_writes()
   @verify_once(edit activity, address, out, on_turn)
 }
 
@@ -235,8 +236,7 @@ fn Job.wait(self, edit activity: Activity, on_turn: fn(edit Reader)) {
     activity.pause()
   }
 
-  // Otherwise a recovery would count a lost command as tried, and take its bytes to be worn.
-  commands.check_write_arrived()
+  contact.check_write_arrived()
 }
 
 // Writes have to be enabled first.

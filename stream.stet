@@ -115,7 +115,7 @@ pub fn Workspace.update_beside(
   found = survey_sector(edit activity, job, address, job.end(), on_turn)
   if found.needs_erase {
     // A stuck bus can seem to need a bit set, and that has to fail as any other update would.
-    commands.check_chip_answers_before_write()
+    contact.check_chip_answers_or_try_enabling_writes()
     fail Problem.update_in_stream
   }
 
@@ -123,7 +123,7 @@ pub fn Workspace.update_beside(
     job.write(edit activity, address, data, on_turn, may_match: found.extra_programs > 0)
   }
 
-  commands.check_chip_answers()
+  contact.check_not_left_stuck()
 }
 
 // Takes the stream's next bytes, and writes each sector that they complete.
@@ -248,7 +248,7 @@ fn Workspace.write_sector(
     job.write(edit activity, job.address, job.data, on_turn, may_match: sector.extra_programs > 0)
   }
 
-  commands.check_chip_answers()
+  contact.check_not_left_stuck()
 }
 
 // Erases a sector that has neighbors, alone. `room` and `data` are the two parts of the scratch

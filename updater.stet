@@ -6,6 +6,7 @@ part stream, proofs/updater
 import ./activity { Activity }
 import ./board { Board }
 import ./commands
+import ./contact
 import ./job { Job, is_blank, next_boundary }
 import ./parameters { Erase, Parameters }
 import ./planner { Sector, Survey }
@@ -145,7 +146,7 @@ pub fn Workspace.run(edit self, edit activity: Activity, job: Job, on_turn: fn(e
     at = stop
   }
 
-  commands.check_chip_answers()
+  contact.check_not_left_stuck()
 }
 
 // Updates the part of the range that's inside one of the largest blocks.
@@ -435,7 +436,7 @@ fn Rewrite.verify_neighbors(self, edit activity: Activity, held: Job, on_turn: f
 
   held.verify(edit activity, @block, held.head, on_turn)
   held.verify(edit activity, @end, held.tail, on_turn)
-  commands.check_chip_answers()
+  contact.check_not_left_stuck()
 }
 
 pub fn Workspace.needs_recovery(self) -> Bool { @rewriter.at_risk is not none }

@@ -90,6 +90,22 @@ test "a misread doesn't hide a bit that won't program" {
   }
 }
 
+test "a bus that sticks in a call's last read is reported, though the bytes are right" {
+  Board.memory[0x1000] = 0
+  var driver = flash.probe()
+  stream_at = each(none, 0x1000, block)
+  if stream_at is some(address) { driver.open_stream(address, 1) }
+
+  // The first read and the signature get through.
+  with Board = stuck_bus(0, after: 2) {
+    if stream_at == 0x1000 {
+      expect driver.write_piece([0]) fails :no_answer
+    } else {
+      expect driver.update(0x1000, [0]) fails :no_answer
+    }
+  }
+}
+
 test "a plain read doesn't check its bytes" {
   var driver = flash.probe()
   with Board = misreading_bus(nth_read: 1) {
