@@ -8,7 +8,10 @@ import ./contact
 import ./parameters { Erase, Parameters }
 import ./problem { Problem }
 import ./reader { Reader, take_turn }
-import ./transfers { Span, block_erased_by, erases_only, stays_inside, was_found_lacking }
+import ./transfers {
+  Span, block_erased_by, erases_only, has_bit_to_set, stays_inside, was_found_lacking,
+}
+import ./witness { Witness }
 
 // The chip is read through a buffer of this size on the stack, so as to leave the scratch memory
 // free for neighbors.
@@ -39,6 +42,16 @@ pub fn Job.end(self) -> Int { @address + @data.size }
 // Returns the addresses whose bytes the job has in memory.
 pub spec fn Job.held(self) -> Span {
   Span { start: @address - @head.size, end: @address + @data.size + @tail.size + @later.size }
+}
+
+// Says that a byte between these addresses has been found to need a bit set for the job's data.
+pub spec fn needs_erase(job: Job, start: Int, end: Int) -> Bool {
+  has_bit_to_set(job.chip, job.address, job.data, Span { start, end })
+}
+
+// Says that the chip is known to hold the job's data, between these addresses.
+pub spec fn is_done(job: Job, witness: Witness, start: Int, end: Int) -> Bool {
+  if start <= witness.address < end { witness.shows(job.address, job.data) } else { true }
 }
 
 // Returns the part of the data that belongs between two addresses.

@@ -7,7 +7,8 @@ part proofs/planner
 
 import ./parameters { Parameters }
 
-pub data Sector {
+// What a survey found in a range of bytes. The planner is given one for each sector.
+pub data Finding {
   // Whether a bit has to go from 0 to 1.
   needs_erase: Bool = false,
   is_changed: Bool = false,
@@ -19,7 +20,7 @@ pub data Sector {
 pub data Survey {
   // The position of the first of them in that block.
   first: Size,
-  sectors: [Sector],
+  sectors: [Finding],
   // An erase of them all has to save the neighbors at both ends, which may not fit in memory.
   can_erase_all: Bool,
 }

@@ -4,7 +4,7 @@ import ./simulator { Model }
 // Plans for the usual chip, whose erases of 1, 8 and 16 sectors take 45, 120 and 150 ms. In the
 // picture, X needs an erase, . is blank, and = takes 16 programs of 0.7 ms to put back.
 fn plan_for(picture: Str, first: Size = 0, can_erase_all: Bool = true) -> List<(Int, Int)> {
-  sectors = picture.bytes.map(mark => Sector {
+  sectors = picture.bytes.map(mark => Finding {
     needs_erase: mark == 'X',
     extra_programs: if mark == '=' { 16 } else { 0 },
   })

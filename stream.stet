@@ -112,17 +112,14 @@ pub fn Workspace.update_beside(
 
   held_back = stream.held_in(chip, @scratch)
   job = Job { chip, address, data, held_back, given: stream.given, stream_end: stream.end }
-  found = survey_sector(edit activity, job, address, job.end(), on_turn)
-  if found.needs_erase {
+  finding = survey_range(edit activity, job, address, job.end(), on_turn)
+  if finding.needs_erase {
     // A stuck bus can seem to need a bit set, and that has to fail as any other update would.
     contact.check_chip_answers_or_try_enabling_writes()
     fail Problem.update_in_stream
   }
 
-  if found.is_changed {
-    job.write(edit activity, address, data, on_turn, may_match: found.extra_programs > 0)
-  }
-
+  write_changes(edit activity, job, address, job.end(), finding, on_turn)
   contact.check_not_left_stuck()
 }
 
@@ -228,8 +225,8 @@ fn Workspace.write_sector(
   proof first_sector_is_touched(chip, stream.written, stream.end)
   prove job.data == bytes and job.address + job.data.size == stream.given
 
-  sector = survey_sector(edit activity, job, job.address, job.end(), on_turn)
-  if sector.needs_erase and neighbors > 0 {
+  finding = survey_range(edit activity, job, job.address, job.end(), on_turn)
+  if finding.needs_erase and neighbors > 0 {
     @rewriter.rewrite_sector(
       edit activity,
       chip,
@@ -239,13 +236,13 @@ fn Workspace.write_sector(
       later,
       on_turn,
     )
-  } else if sector.needs_erase {
+  } else if finding.needs_erase {
     kind = guess_erase(edit activity, job, stream.end, edit @sectors, edit @plan, on_turn)
     commands.enable_writes()
     job.erase(edit activity, kind, job.address, on_turn)
     job.write(edit activity, job.address, job.data, on_turn)
-  } else if sector.is_changed {
-    job.write(edit activity, job.address, job.data, on_turn, may_match: sector.extra_programs > 0)
+  } else {
+    write_changes(edit activity, job, job.address, job.end(), finding, on_turn)
   }
 
   contact.check_not_left_stuck()
@@ -293,7 +290,7 @@ fn guess_erase(
   edit activity: Activity,
   job: Job,
   end: Int,
-  edit sectors: [Sector],
+  edit sectors: [Finding],
   edit plan: [Size],
   on_turn: fn(edit Reader),
 ) -> Erase {
@@ -311,10 +308,10 @@ fn guess_erase(
     else panic("any one sector can be erased")
   count = largest.size / size
 
-  sectors[0] = Sector { needs_erase: true }
+  sectors[0] = Finding { needs_erase: true }
   for index in 1..count {
     is_unused = job.is_blank_at(edit activity, start + index * size, size, on_turn)
-    sectors[index] = Sector { needs_erase: not is_unused }
+    sectors[index] = Finding { needs_erase: not is_unused }
   }
 
   // The block is on its own boundary, so it's planned as if it came first in one of the largest.

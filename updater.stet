@@ -7,17 +7,18 @@ import ./activity { Activity }
 import ./board { Board }
 import ./commands
 import ./contact
-import ./job { Job, is_blank, next_boundary }
+import ./job { Job, is_done, needs_erase, next_boundary }
 import ./parameters { Erase, Parameters }
-import ./planner { Sector, Survey }
+import ./planner { Finding, Survey }
 import ./problem { Problem }
 import ./reader { Reader, overlaps, overlay }
+import ./survey { are_marked_rightly, survey_range, survey_sectors, write_changes }
 import ./transfers {
-  Span, block_erased_by, erases_for_a_reason, erases_only, has_bit_to_set, sectors_of, stays_inside,
+  Span, block_erased_by, erases_for_a_reason, erases_only, sectors_of, stays_inside,
 }
 import ./witness { Witness }
 
-// The size of a Sector and of an item of the plan.
+// The size of a Finding and of an item of the plan.
 const notes_per_sector = 16
 
 // A block that's to be erased. The range covers it from `start` to `end`, and the scratch memory
@@ -66,12 +67,12 @@ spec fn Rewriter.view(self, scratch: [u8], witness: Witness) -> Witness {
 // an item for each sector of the largest block.
 pub type Workspace {
   scratch: List<u8>,
-  sectors: List<Sector>,
+  sectors: List<Finding>,
   plan: List<Size>,
   rewriter: Rewriter = Rewriter {},
 }
 
-// Returns the bytes in its lists. A Sector and an item of the plan take 8 each.
+// Returns the bytes in its lists. A Finding and an item of the plan take 8 each.
 pub spec fn Workspace.memory(self) -> Int { @scratch.size + 8 * @sectors.size + 8 * @plan.size }
 
 // Says that a recovery would make an erase that this chip does.
@@ -117,7 +118,7 @@ pub fn Workspace.new(chip: Parameters) -> Workspace {
   count = chip.largest_block() / chip.sector_size
   Workspace {
     scratch: List.filled(chip.sector_size, 0),
-    sectors: List.filled(count, Sector {}),
+    sectors: List.filled(count, Finding {}),
     plan: List.filled(count, 0),
   }
 }
@@ -212,124 +213,13 @@ fn Workspace.update_block(
 
       prove needs_erase(job, address, address + kind.size)
       @rewriter.rewrite(edit activity, job, kind, address, edit @scratch, on_turn)
-    } else if @sectors[index].is_changed {
+    } else {
       (from, to) = (max(address, start), min(address + size, end))
-      may_match = @sectors[index].extra_programs > 0
-      job.write(edit activity, from, job.data_in(from, to), on_turn, may_match)
+      write_changes(edit activity, job, from, to, @sectors[index], on_turn)
     }
 
     index += max(span, 1)
   }
-}
-
-fn survey_sectors(
-  edit activity: Activity,
-  job: Job,
-  base: Int,
-  edit sectors: [Sector],
-  on_turn: fn(edit Reader),
-) {
-  proved require activity.is_idle()
-
-  claim activity.is_idle()
-  claim if succeeds {
-    are_marked_rightly(job, base, sectors, sectors.size, activity.witness)
-  }
-
-  claim activity.witness.keeps(old activity.witness)
-
-  size = job.chip.sector_size
-  for index in 0..sectors.size {
-    invariant are_marked_rightly(job, base, sectors, index, activity.witness)
-
-    address = base + index * size
-    sectors[index] = survey_sector(
-      edit activity,
-      job,
-      max(address, job.address),
-      min(address + size, job.end()),
-      on_turn,
-    )
-  }
-
-  // Neighbors only have to be programmed again after an erase, so otherwise they aren't read.
-  if not sectors.any(sector => sector.needs_erase) { return }
-  if not sectors[0].needs_erase {
-    sectors[0].extra_programs += used_pages(edit activity, job, base, job.address, on_turn)
-  }
-
-  last = sectors.size - 1
-  if not sectors[last].needs_erase {
-    sectors[last].extra_programs += used_pages(
-      edit activity,
-      job,
-      job.end(),
-      base + sectors.size * size,
-      on_turn,
-    )
-  }
-}
-
-// Looks at the part of the range that's inside one sector, or at a longer part as if it were.
-fn survey_sector(
-  edit activity: Activity,
-  job: Job,
-  start: Int,
-  end: Int,
-  on_turn: fn(edit Reader),
-) -> Sector {
-  proved require activity.is_idle()
-
-  claim activity.is_idle()
-  claim if succeeds and result.needs_erase { needs_erase(job, start, end) }
-  claim if succeeds and not result.is_changed { is_done(job, activity.witness, start, end) }
-  claim activity.witness.keeps(old activity.witness)
-
-  // It misses no bit that needs setting.
-  spec is_lacking = start <= old activity.witness.address < end
-    and (old activity.witness).lacks_bit(job.address, job.data)
-
-  claim if is_lacking and succeeds { result.needs_erase or activity.witness.byte is :misread }
-
-  var sector = Sector {}, at = start
-  while at < end {
-    invariant start <= at and not sector.needs_erase
-
-    stop = next_boundary(at, job.chip.page_size, end)
-    wanted = job.data_in(at, stop)
-    match job.compare(edit activity, at, wanted, on_turn) {
-      :set_bits => return Sector { needs_erase: true, is_changed: true }
-      :clear_bits => sector.is_changed = true
-      :nothing => if not is_blank(wanted) { sector.extra_programs += 1 }
-    }
-
-    at = stop
-  }
-
-  sector
-}
-
-// Counts the pages that aren't blank between two addresses.
-fn used_pages(
-  edit activity: Activity,
-  job: Job,
-  start: Int,
-  end: Int,
-  on_turn: fn(edit Reader),
-) -> u32 {
-  proved require activity.is_idle()
-
-  claim activity.is_idle()
-  claim activity.witness.keeps(old activity.witness)
-
-  var count: u32 = 0, at = start
-  while at < end {
-    stop = next_boundary(at, job.chip.page_size, end)
-    if not job.is_blank_at(edit activity, at, stop - at, on_turn) { count += 1 }
-    at = stop
-  }
-
-  count
 }
 
 // Erases a block, and fills it with its old neighbors and its new data.

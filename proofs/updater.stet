@@ -10,36 +10,10 @@ spec fn Workspace.risks_only(self, job: Job) -> Bool {
 
 spec fn touched(job: Job) -> Span { sectors_of(job.chip, job.address, job.data.size) }
 
-spec fn needs_erase(job: Job, start: Int, end: Int) -> Bool {
-  has_bit_to_set(job.chip, job.address, job.data, Span { start, end })
-}
-
-// Says that the chip is known to hold the job's data, between these addresses.
-spec fn is_done(job: Job, witness: Witness, start: Int, end: Int) -> Bool {
-  if start <= witness.address < end { witness.shows(job.address, job.data) } else { true }
-}
-
 // Says that a transfer stays in the sectors that the job touches, and erases nothing idly.
 spec fn is_called_for(job: Job, command: [u8], sent: [u8]) -> Bool {
   stays_inside(job.chip, command, sent, touched(job))
     and erases_for_a_reason(job.chip, command, sent, job.address, job.data)
-}
-
-// Says that of the first `count` sectors from `base` on, any that's marked for an erase has a bit
-// to set, and any that isn't marked as changed has the job's data already.
-spec fn are_marked_rightly(
-  job: Job,
-  base: Int,
-  sectors: [Sector],
-  count: Int,
-  witness: Witness,
-) -> Bool {
-  every index in 0..min(count, sectors.size) {
-    start = base + index * job.chip.sector_size
-    end = start + job.chip.sector_size
-    (not sectors[index].needs_erase or needs_erase(job, start, end))
-      and (sectors[index].is_changed or is_done(job, witness, start, end))
-  }
 }
 
 proof fn smaller_power_divides(large: Int, small: Int) {
