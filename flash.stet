@@ -8,7 +8,8 @@ import ./commands
 import ./parameters
 import ./job { Job }
 import ./problem
-import ./reader { check_range }
+import ./ranges { check_range }
+import ./reader
 import ./transfers {
   Span, block_erased_by, erases_for_a_reason, is_signal, sectors_of, stays_in_page, stays_inside,
 }

@@ -7,6 +7,7 @@ import ./commands
 import ./contact
 import ./parameters { Erase, Parameters }
 import ./problem { Problem }
+import ./ranges { next_boundary }
 import ./reader { Reader, take_turn }
 import ./transfers {
   Span, block_erased_by, erases_only, has_bit_to_set, stays_inside, was_found_lacking,
@@ -56,11 +57,6 @@ pub spec fn is_done(job: Job, witness: Witness, start: Int, end: Int) -> Bool {
 
 // Returns the part of the data that belongs between two addresses.
 pub fn Job.data_in(self, start: Int, end: Int) -> [u8] { @data[start - @address..end - @address] }
-
-// Returns where the page or block that holds `address` ends, or `limit` if that comes first.
-pub fn next_boundary(address: Int, size: Int, limit: Int) -> Int {
-  min(address - address % size + size, limit)
-}
 
 pub fn is_blank(bytes: [u8]) -> Bool { bytes.all(byte => byte == 0xff) }
 

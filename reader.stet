@@ -6,8 +6,10 @@ import ./activity { Activity }
 import ./commands
 import ./stopwatch { Stopwatch }
 import ./job { Job }
-import ./parameters { Parameters }
+import ./parameters
+import ./patches { Patch }
 import ./problem
+import ./ranges { check_range, overlaps }
 import ./board { Board }
 import ./transfers { is_signal }
 
@@ -103,32 +105,12 @@ pub fn Reader.read(edit self, address: Int, edit out: [u8]) fails Problem uses b
   // A read that failed may have left an erase suspended, and the caller may never stop reading.
   if before <= 0 and after >= out.size { _ = @activity.poll() }
 
-  overlay(address, edit out, @job.given - @job.held_back.size, @job.held_back)
-  overlay(address, edit out, held_start, @job.head)
-  overlay(address, edit out, @job.address, @job.data)
-  overlay(address, edit out, @job.end(), @job.tail)
-  overlay(address, edit out, held_end - @job.later.size, @job.later)
-}
-
-internal fn check_range(chip: Parameters, address: Int, size: Size) {
-  if not 0 <= address <= chip.capacity - size { fail Problem.out_of_range }
-}
-
-// Returns whether any of the `size` bytes from `address` on is between `start` and `end`.
-internal fn overlaps(address: Int, size: Size, start: Int, end: Int) -> Bool {
-  max(address, start) < min(address + size, end)
-}
-
-// `out` stands for the bytes at `address`, and `held` for those at `held_address`. Copies the ones
-// that they share.
-internal fn overlay(address: Int, edit out: [u8], held_address: Int, held: [u8]) {
-  claim every at in 0..out.size {
-    out[at] == (held.get(address + at - held_address) else (old out)[at])
-  }
-
-  start = max(address, held_address)
-  end = min(address + out.size, held_address + held.size)
-  if start < end {
-    out[start - address..end - address].copy_from(held[start - held_address..end - held_address])
-  }
+  Patch { address: @job.given - @job.held_back.size, bytes: @job.held_back }.overlay(
+    address,
+    edit out,
+  )
+  Patch { address: held_start, bytes: @job.head }.overlay(address, edit out)
+  Patch { address: @job.address, bytes: @job.data }.overlay(address, edit out)
+  Patch { address: @job.end(), bytes: @job.tail }.overlay(address, edit out)
+  Patch { address: held_end - @job.later.size, bytes: @job.later }.overlay(address, edit out)
 }

@@ -71,7 +71,10 @@ pub fn Workspace.overlay_held_back(
   edit out: [u8],
 ) {
   if not stream.is_open() { return }
-  overlay(address, edit out, stream.written, stream.held_in(chip, @scratch))
+  Patch { address: stream.written, bytes: stream.held_in(chip, @scratch) }.overlay(
+    address,
+    edit out,
+  )
 }
 
 // Returns the bytes that the stream holds back.

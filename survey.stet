@@ -2,8 +2,9 @@
 // no erase.
 
 import ./activity { Activity }
-import ./job { Job, is_blank, is_done, needs_erase, next_boundary }
+import ./job { Job, is_blank, is_done, needs_erase }
 import ./planner { Finding }
+import ./ranges { next_boundary }
 import ./reader { Reader }
 import ./witness { Witness }
 

@@ -7,11 +7,13 @@ import ./activity { Activity }
 import ./board { Board }
 import ./commands
 import ./contact
-import ./job { Job, is_done, needs_erase, next_boundary }
+import ./job { Job, is_done, needs_erase }
 import ./parameters { Erase, Parameters }
+import ./patches { Patch }
 import ./planner { Finding, Survey }
 import ./problem { Problem }
-import ./reader { Reader, overlaps, overlay }
+import ./ranges { next_boundary, overlaps }
+import ./reader { Reader }
 import ./survey { are_marked_rightly, survey_range, survey_sectors, write_changes }
 import ./transfers {
   Span, block_erased_by, erases_for_a_reason, erases_only, sectors_of, stays_inside,
@@ -413,6 +415,12 @@ pub fn Workspace.abandon_recovery(edit self) { @rewriter.at_risk = none }
 // Corrects bytes that were read from `address` on, if any are neighbors that haven't been put back.
 pub fn Workspace.overlay_neighbors(self, address: Int, edit out: [u8]) {
   rewrite = @rewriter.at_risk else return
-  overlay(address, edit out, rewrite.block, @scratch[..rewrite.head_size()])
-  overlay(address, edit out, rewrite.end, @scratch[rewrite.head_size()..rewrite.saved_size()])
+  Patch { address: rewrite.block, bytes: @scratch[..rewrite.head_size()] }.overlay(
+    address,
+    edit out,
+  )
+  Patch {
+    address: rewrite.end,
+    bytes: @scratch[rewrite.head_size()..rewrite.saved_size()],
+  }.overlay(address, edit out)
 }

@@ -1,0 +1,18 @@
+// Bytes that the driver has in memory, and that a read gives in place of the chip's.
+
+// These bytes belong on the chip from `address` on.
+pub data Patch { address: Int = 0, bytes: [u8] = [] }
+
+pub fn Patch.end(self) -> Int { @address + @bytes.size }
+
+// `out` stands for the bytes from `start` on. Corrects those that the patch has.
+pub fn Patch.overlay(self, start: Int, edit out: [u8]) {
+  claim every at in 0..out.size {
+    out[at] == (@bytes.get(start + at - @address) else (old out)[at])
+  }
+
+  (from, to) = (max(start, @address), min(start + out.size, @end()))
+  if from < to {
+    out[from - start..to - start].copy_from(@bytes[from - @address..to - @address])
+  }
+}
