@@ -230,7 +230,8 @@ fn Workspace.write_sector(
 
   finding = survey_range(edit activity, job, job.address, job.end(), on_turn)
   if finding.needs_erase and neighbors > 0 {
-    @rewriter.rewrite_sector(
+    rewrite_sector(
+      edit @rewriter,
       edit activity,
       chip,
       stream,
@@ -253,8 +254,8 @@ fn Workspace.write_sector(
 
 // Erases a sector that has neighbors, alone. `room` and `data` are the two parts of the scratch
 // memory, which can only be lent together as separate arguments.
-fn Rewriter.rewrite_sector(
-  edit self,
+fn rewrite_sector(
+  edit rewriter: Rewriter,
   edit activity: Activity,
   chip: Parameters,
   stream: Stream,
@@ -264,7 +265,7 @@ fn Rewriter.rewrite_sector(
   on_turn: fn(edit Reader),
 ) {
   proved require data.size > 0 and stream.written % chip.sector_size + data.size <= chip.sector_size
-  proved require activity.is_idle() and @at_risk is none
+  proved require activity.is_idle() and rewriter.at_risk is none
 
   spec sector = sector_at(chip, stream.written)
 
@@ -272,11 +273,11 @@ fn Rewriter.rewrite_sector(
     stays_inside(chip, command, sent, sector) and erases_only(chip, command, sent, sector)
   } except [on_turn]
 
-  claim if @at_risk is some(left) {
-    fails and chip.can_erase(left.kind, left.block) and left.span() == sector
+  claim if rewriter.at_risk is not none {
+    fails and rewriter.suits(chip) and rewriter.block_at_risk() == sector
   }
 
-  claim @view(room, activity.witness)
+  claim rewriter.view(room, activity.witness)
     .keeps_outside(old activity.witness, stream.written, stream.written + data.size)
   claim if succeeds {
     activity.is_idle() and activity.witness.shows(stream.written, data)
@@ -284,7 +285,7 @@ fn Rewriter.rewrite_sector(
 
   job = stream.job(chip, data, later)
   block = job.address - job.address % chip.sector_size
-  @rewrite(edit activity, job, chip.erases[0], block, edit room, on_turn)
+  rewriter.rewrite(edit activity, job, chip.erases[0], block, edit room, on_turn)
 }
 
 // Chooses the erase for a job's sector, which needs one and has no neighbors. It supposes that each
