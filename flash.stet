@@ -13,8 +13,8 @@ import ./reader
 import ./transfers {
   Span, block_erased_by, erases_for_a_reason, is_signal, sectors_of, stays_in_page, stays_inside,
 }
-import ./updater { Stream, Workspace }
 import ./witness { Witness }
+import ./workspace { Stream, Workspace, fit_to_memory }
 
 pub type Reader = reader.Reader
 pub type Problem = problem.Problem
@@ -88,7 +88,7 @@ pub fn probe(options: Options = Options {}) -> Driver fails Problem uses board.B
 
   // The bus is only now seen to work. If it was stuck, it may have hidden a suspended erase.
   finish_earlier_work(options)
-  chip = updater.fit_to_memory(read_parameters(table_size), options.max_memory)
+  chip = fit_to_memory(read_parameters(table_size), options.max_memory)
   workspace = Workspace.new(chip)
   Driver {
     chip,

@@ -1,7 +1,7 @@
 // Writes a range whose bytes arrive in pieces. They're gathered in the scratch memory a sector at a
 // time, so what's sent to the chip can't depend on where the pieces end.
 
-part of updater
+part of workspace
 
 // The latest stream. Its bytes are on the chip up to `written`, and held back from there up to
 // `given`. Closing it cuts the range short at `written`.

@@ -1,7 +1,7 @@
 // The terms that the updater's own steps are stated in, and why a plan, which counts in sectors,
 // names whole blocks of the chip.
 
-part of updater
+part of workspace
 
 // Says that any block that's at risk is one of the chip's, among the sectors that the job touches.
 spec fn Workspace.risks_only(self, job: Job) -> Bool {
