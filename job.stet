@@ -6,6 +6,7 @@ import ./board { Board }
 import ./commands
 import ./contact
 import ./parameters { Erase, Parameters }
+import ./patches { Neighbors, Patch }
 import ./problem { Problem }
 import ./ranges { next_boundary }
 import ./reader { Reader, take_turn }
@@ -22,9 +23,7 @@ pub data Job {
   chip: read Parameters,
   address: Int,
   data: [u8],
-  // The neighbors just before and after the range, while their block is being rewritten.
-  head: [u8] = [],
-  tail: [u8] = [],
+  neighbors: Neighbors = Neighbors {},
   // A stream makes a job of each sector. After that sector comes the rest of the current piece,
   // unless it has a tail.
   later: [u8] = [],
@@ -38,11 +37,21 @@ pub data Job {
 // What it takes to turn the bytes on the chip into the ones that are wanted.
 pub type Change = nothing | clear_bits | set_bits
 
+pub fn Job.new(chip: Parameters, patch: Patch) -> Job {
+  Job { chip, address: patch.address, data: patch.bytes }
+}
+
+// Returns the same job, for as long as the block that has these neighbors is being rewritten.
+pub fn Job.holding(self, neighbors: Neighbors) -> Job { Job { ..self, neighbors } }
+
 pub fn Job.end(self) -> Int { @address + @data.size }
 
 // Returns the addresses whose bytes the job has in memory.
 pub spec fn Job.held(self) -> Span {
-  Span { start: @address - @head.size, end: @address + @data.size + @tail.size + @later.size }
+  Span {
+    start: @address - @neighbors.head.bytes.size,
+    end: @address + @data.size + @neighbors.tail.bytes.size + @later.size,
+  }
 }
 
 // Says that a byte between these addresses has been found to need a bit set for the job's data.

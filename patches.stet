@@ -16,3 +16,11 @@ pub fn Patch.overlay(self, start: Int, edit out: [u8]) {
     out[from - start..to - start].copy_from(@bytes[from - @address..to - @address])
   }
 }
+
+// The saved bytes of a block that's being rewritten, from just before the range and just after it.
+pub data Neighbors { head: Patch = Patch {}, tail: Patch = Patch {} }
+
+pub fn Neighbors.overlay(self, start: Int, edit out: [u8]) {
+  @head.overlay(start, edit out)
+  @tail.overlay(start, edit out)
+}

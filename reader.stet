@@ -39,7 +39,10 @@ pub fn Reader.read(edit self, address: Int, edit out: [u8]) fails Problem uses b
   claim if succeeds {
     every at in 0..out.size {
       if held.has(address + at) {
-        out[at] == (@job.head + @job.data + @job.tail + @job.later)[address + at - held.start]
+        out[at]
+          == (
+            @job.neighbors.head.bytes + @job.data + @job.neighbors.tail.bytes + @job.later
+          )[address + at - held.start]
       }
     }
   }
@@ -90,8 +93,8 @@ pub fn Reader.read(edit self, address: Int, edit out: [u8]) fails Problem uses b
 
   // All that's being erased or programmed is in memory or hasn't been given, so the chip is only
   // asked for the rest.
-  held_start = @job.address - @job.head.size
-  held_end = @job.end() + @job.tail.size + @job.later.size
+  held_start = @job.address - @job.neighbors.head.bytes.size
+  held_end = @job.end() + @job.neighbors.tail.bytes.size + @job.later.size
   before = min(held_start - address, out.size)
   if before > 0 {
     @activity.read_urgently(@job.chip, address, edit out[..before])
@@ -109,8 +112,7 @@ pub fn Reader.read(edit self, address: Int, edit out: [u8]) fails Problem uses b
     address,
     edit out,
   )
-  Patch { address: held_start, bytes: @job.head }.overlay(address, edit out)
+  @job.neighbors.overlay(address, edit out)
   Patch { address: @job.address, bytes: @job.data }.overlay(address, edit out)
-  Patch { address: @job.end(), bytes: @job.tail }.overlay(address, edit out)
   Patch { address: held_end - @job.later.size, bytes: @job.later }.overlay(address, edit out)
 }

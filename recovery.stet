@@ -42,26 +42,26 @@ pub fn Rewriter.recover(edit self, edit activity: Activity, chip: Parameters, sc
   claim fails or activity.is_idle()
 
   rewrite = @at_risk else return
-  head = scratch[..rewrite.head_size()]
-  tail = scratch[rewrite.head_size()..rewrite.saved_size()]
-  held = Job { chip, address: rewrite.start, data: [], head, tail }
+  neighbors = rewrite.neighbors_in(scratch)
+
+  // Each side is a job whose data is those neighbors, and the head's starts where the block does.
+  (head, tail) = (Job.new(chip, neighbors.head), Job.new(chip, neighbors.tail))
   var reached = @progress
   {
     should_erase = not reached.has_erased
-      and (held.compare(edit activity, rewrite.block, head, _ => {}) is :set_bits
-        or held.compare(edit activity, rewrite.end, tail, _ => {}) is :set_bits)
+      and (needs_bit_set(edit activity, head) or needs_bit_set(edit activity, tail))
     if should_erase {
       commands.enable_writes()
 
       // This undoes the programs of earlier tries, however this one ends.
       @progress = Progress {}
       reached = Progress { has_erased: true }
-      held.erase(edit activity, rewrite.kind, rewrite.block, _ => {})
+      head.erase(edit activity, rewrite.kind, rewrite.block, _ => {})
     }
 
-    reached.program_rest(edit activity, held, rewrite.block, head)
-    reached.program_rest(edit activity, held, rewrite.end, tail)
-    rewrite.verify_neighbors(edit activity, held, _ => {})
+    reached.program_rest(edit activity, head)
+    reached.program_rest(edit activity, tail)
+    verify_neighbors(edit activity, head, neighbors, _ => {})
   } catch e {
     match e {
       // The chip was seen at work on the last command, and the next call waits for that.
@@ -78,25 +78,32 @@ pub fn Rewriter.recover(edit self, edit activity: Activity, chip: Parameters, sc
   @at_risk = none
 }
 
-// Programs the pages of `bytes` that aren't right, from `resume_at` on. That moves past each page
-// before it's programmed, so as to count one that times out.
-fn Progress.program_rest(edit self, edit activity: Activity, held: Job, address: Int, bytes: [u8]) {
+fn needs_bit_set(edit activity: Activity, job: Job) -> Bool {
   proved require activity.is_idle()
 
+  job.compare(edit activity, job.address, job.data, _ => {}) is :set_bits
+}
+
+// Programs the job's pages that aren't right, from `resume_at` on. That moves past each page before
+// it's programmed, so as to count one that times out.
+fn Progress.program_rest(edit self, edit activity: Activity, job: Job) {
+  proved require activity.is_idle()
+
+  spec range = Span { start: job.address, end: job.address + job.data.size }
   claim fails or activity.is_idle()
   claim before Board.send(command, sent) {
-    stays_inside(held.chip, command, sent, Span { start: address, end: address + bytes.size })
-      and block_erased_by(held.chip, command, sent) is none
+    stays_inside(job.chip, command, sent, range)
+      and block_erased_by(job.chip, command, sent) is none
   }
 
-  claim activity.witness.keeps_outside(old activity.witness, address, address + bytes.size)
+  claim activity.witness.keeps_outside(old activity.witness, range.start, range.end)
 
-  var at = max(address, @resume_at)
-  while at < address + bytes.size {
-    @resume_at = next_boundary(at, held.chip.page_size, address + bytes.size)
-    page = bytes[at - address..@resume_at - address]
-    if held.compare(edit activity, at, page, _ => {}) is not :nothing {
-      held.program(edit activity, at, page, _ => {})
+  var at = max(job.address, @resume_at)
+  while at < job.end() {
+    @resume_at = next_boundary(at, job.chip.page_size, job.end())
+    page = job.data_in(at, @resume_at)
+    if job.compare(edit activity, at, page, _ => {}) is not :nothing {
+      job.program(edit activity, at, page, _ => {})
     }
 
     at = @resume_at

@@ -10,21 +10,40 @@ import ./commands
 import ./contact
 import ./job { Job, is_done }
 import ./parameters { Erase, Parameters }
-import ./patches { Patch }
+import ./patches { Neighbors, Patch }
 import ./ranges { next_boundary }
 import ./reader { Reader }
 import ./transfers { Span, block_erased_by, erases_for_a_reason, erases_only, stays_inside }
 import ./witness { Witness }
 
-// A block that's to be erased. The range covers it from `start` to `end`, and the scratch memory
-// has the neighbors on each side, one after the other.
+// A block that's to be erased. The range covers it from `start` to `end`, and the rest is
+// neighbors.
 pub type Rewrite { kind: Erase, block: Int, start: Int, end: Int }
   claim 0 <= @block <= @start <= @end <= @block + @kind.size
 
 spec fn Rewrite.span(self) -> Span { Span { start: @block, end: @block + @kind.size } }
-fn Rewrite.head_size(self) -> Int { @start - @block }
-fn Rewrite.saved_size(self) -> Int { @kind.size - (@end - @start) }
 
+fn Rewrite.has_neighbors(self) -> Bool { @end - @start < @kind.size }
+
+// The scratch memory has the neighbors from before the range, and then those from after it.
+fn head_room(scratch: [u8], rewrite: Rewrite) -> edit [u8] {
+  scratch[..rewrite.start - rewrite.block]
+}
+
+fn tail_room(scratch: [u8], rewrite: Rewrite) -> edit [u8] {
+  scratch[rewrite.start - rewrite.block..rewrite.kind.size - (rewrite.end - rewrite.start)]
+}
+
+fn Rewrite.neighbors_in(self, scratch: [u8]) -> Neighbors {
+  from scratch
+
+  Neighbors {
+    head: Patch { address: @block, bytes: head_room(scratch, self) },
+    tail: Patch { address: @end, bytes: tail_room(scratch, self) },
+  }
+}
+
+// Claims find the neighbors for themselves, with these.
 spec fn Rewrite.head_in(self, scratch: [u8]) -> [u8] { scratch.slice(0, @start - @block) else [] }
 
 spec fn Rewrite.tail_in(self, scratch: [u8]) -> [u8] {
@@ -96,13 +115,12 @@ pub fn Rewriter.rewrite(
 
   (start, end) = (max(block, job.address), min(block + kind.size, job.end()))
   rewrite = Rewrite { kind, block, start, end }
-  (head_size, saved_size) = (rewrite.head_size(), rewrite.saved_size())
-  job.save(edit activity, block, edit scratch[..head_size], on_turn)
-  job.save(edit activity, end, edit scratch[head_size..saved_size], on_turn)
+  job.save(edit activity, block, edit head_room(edit scratch, rewrite), on_turn)
+  job.save(edit activity, end, edit tail_room(edit scratch, rewrite), on_turn)
 
   // The neighbors go back first, to shorten the time in which a power cut would lose them.
   @erase_keeping_neighbors(edit activity, job, rewrite, scratch, on_turn)
-  held = Job { ..job, head: scratch[..head_size], tail: scratch[head_size..saved_size] }
+  held = job.holding(rewrite.neighbors_in(scratch))
   held.write(edit activity, start, job.data_in(start, end), on_turn)
 }
 
@@ -131,10 +149,9 @@ fn Rewriter.erase_keeping_neighbors(
 
   // A write-protected chip fails here, before anything is at risk.
   commands.enable_writes()
-  (head_size, saved_size) = (rewrite.head_size(), rewrite.saved_size())
-  if saved_size > 0 { (@at_risk, @progress) = (rewrite, Progress {}) }
+  if rewrite.has_neighbors() { (@at_risk, @progress) = (rewrite, Progress {}) }
 
-  held = Job { ..job, head: scratch[..head_size], tail: scratch[head_size..saved_size] }
+  held = job.holding(rewrite.neighbors_in(scratch))
   held.erase(edit activity, rewrite.kind, rewrite.block, on_turn)
   rewrite.put_back(edit activity, held, on_turn)
   @at_risk = none
@@ -143,7 +160,10 @@ fn Rewriter.erase_keeping_neighbors(
 // Programs and verifies the neighbors that a job holds. They all go back before any is verified, so
 // that one worn byte doesn't keep the rest erased.
 fn Rewrite.put_back(self, edit activity: Activity, held: Job, on_turn: fn(edit Reader)) {
-  proved require held.head.size == @head_size() and held.head.size + held.tail.size == @saved_size()
+  spec head = held.neighbors.head
+  spec tail = held.neighbors.tail
+  proved require head.address == @block and head.bytes.size == @start - @block
+  proved require tail.address == @end and tail.bytes.size == @block + @kind.size - @end
   proved require activity.is_idle()
 
   claim fails or activity.is_idle()
@@ -154,28 +174,28 @@ fn Rewrite.put_back(self, edit activity: Activity, held: Job, on_turn: fn(edit R
 
   claim activity.witness.keeps_outside(old activity.witness, @block, @block + @kind.size)
   claim if succeeds {
-    activity.witness.shows(@block, held.head) and activity.witness.shows(@end, held.tail)
+    activity.witness.shows(@block, head.bytes) and activity.witness.shows(@end, tail.bytes)
   }
 
-  held.program(edit activity, @block, held.head, on_turn)
-  held.program(edit activity, @end, held.tail, on_turn)
-  @verify_neighbors(edit activity, held, on_turn)
+  held.program(edit activity, @block, held.neighbors.head.bytes, on_turn)
+  held.program(edit activity, @end, held.neighbors.tail.bytes, on_turn)
+  verify_neighbors(edit activity, held, held.neighbors, on_turn)
 }
 
-fn Rewrite.verify_neighbors(self, edit activity: Activity, held: Job, on_turn: fn(edit Reader)) {
+fn verify_neighbors(
+  edit activity: Activity,
+  job: Job,
+  neighbors: Neighbors,
+  on_turn: fn(edit Reader),
+) {
   proved require activity.is_idle()
 
-  held.verify(edit activity, @block, held.head, on_turn)
-  held.verify(edit activity, @end, held.tail, on_turn)
+  job.verify(edit activity, neighbors.head.address, neighbors.head.bytes, on_turn)
+  job.verify(edit activity, neighbors.tail.address, neighbors.tail.bytes, on_turn)
   contact.check_not_left_stuck()
 }
 
 // Corrects bytes that were read from `address` on, if any are neighbors that haven't been put back.
 pub fn Rewriter.overlay_neighbors(self, scratch: [u8], address: Int, edit out: [u8]) {
-  rewrite = @at_risk else return
-  Patch { address: rewrite.block, bytes: scratch[..rewrite.head_size()] }.overlay(address, edit out)
-  Patch { address: rewrite.end, bytes: scratch[rewrite.head_size()..rewrite.saved_size()] }.overlay(
-    address,
-    edit out,
-  )
+  if @at_risk is some(rewrite) { rewrite.neighbors_in(scratch).overlay(address, edit out) }
 }
