@@ -7,6 +7,7 @@ import ./board { Board, Micros }
 import ./commands
 import ./parameters
 import ./job { Job }
+import ./patches { Patch }
 import ./problem
 import ./ranges { check_range }
 import ./reader
@@ -196,7 +197,7 @@ pub fn Driver.update_with_reads(edit self, address: Int, data: [u8], on_turn: fn
   if @has_open_stream() {
     @workspace.update_beside(edit @activity, @chip, @stream, address, data, on_turn)
   } else {
-    @workspace.run(edit @activity, Job { chip: @chip, address, data }, on_turn)
+    @workspace.run(edit @activity, Job.new(@chip, Patch { address, bytes: data }), on_turn)
   }
 }
 

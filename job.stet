@@ -6,7 +6,7 @@ import ./board { Board }
 import ./commands
 import ./contact
 import ./parameters { Erase, Parameters }
-import ./patches { Neighbors, Patch }
+import ./patches { Backlog, Neighbors, Patch }
 import ./problem { Problem }
 import ./ranges { next_boundary }
 import ./reader { Reader, take_turn }
@@ -19,39 +19,100 @@ import ./witness { Witness }
 // free for neighbors.
 const chunk_size = 256
 
-pub data Job {
-  chip: read Parameters,
-  address: Int,
-  data: [u8],
-  neighbors: Neighbors = Neighbors {},
-  // A stream makes a job of each sector. After that sector comes the rest of the current piece,
-  // unless it has a tail.
-  later: [u8] = [],
-  // In an update between a stream's pieces, these are held back just before `given`.
-  held_back: [u8] = [],
-  // An open stream hasn't been given the bytes between these addresses.
-  given: Int = 0,
-  stream_end: Int = 0,
+// How a job stands to an open stream.
+pub type Role =
+  // There's none.
+  | alone
+  // It writes one of the stream's sectors. The unwritten bytes are the rest of the current piece.
+  | in_stream(Backlog)
+  // It's an update between two pieces. The unwritten bytes are those that are held back.
+  | beside_stream(Backlog)
+
+// `data` is to be written at `address`. The rest is only for the readers in its turns.
+pub type Job {
+  pub readonly chip: read Parameters,
+  pub readonly address: Int,
+  pub readonly data: [u8],
+  pub readonly role: Role,
+  pub readonly neighbors: Neighbors = Neighbors {},
+}
+  claim @role.follows(@address + @data.size)
+  claim @can_hold(@neighbors)
+
+// Says that the rest of a piece starts at `end`.
+pub spec fn Role.follows(self, end: Int) -> Bool {
+  if self is :in_stream(backlog) { backlog.unwritten.address == end } else { true }
+}
+
+// Returns the rest of the current piece, if there is one.
+pub spec fn Role.later(self) -> [u8] {
+  if self is :in_stream(backlog) { backlog.unwritten.bytes } else { [] }
+}
+
+// Says that the neighbors adjoin the data, and that no more of a piece comes where the tail does.
+// An update beside a stream has none, since it never erases.
+pub spec fn Job.can_hold(self, neighbors: Neighbors) -> Bool {
+  (head, tail) = (neighbors.head, neighbors.tail)
+  (head.bytes.size == 0 or head.address + head.bytes.size == @address)
+    and (tail.bytes.size == 0
+      or (tail.address == @address + @data.size and @role.later().size == 0))
+    and (@role is not :beside_stream(_) or head.bytes.size + tail.bytes.size == 0)
+}
+
+// Says that the job could hold a block's neighbors.
+pub spec fn Job.may_rewrite(self, block: Span) -> Bool {
+  @role is not :beside_stream(_) and (@role.later().size == 0 or block.end <= @address + @data.size)
 }
 
 // What it takes to turn the bytes on the chip into the ones that are wanted.
 pub type Change = nothing | clear_bits | set_bits
 
-pub fn Job.new(chip: Parameters, patch: Patch) -> Job {
-  Job { chip, address: patch.address, data: patch.bytes }
+pub fn Job.new(chip: Parameters, patch: Patch, role: Role = :alone) -> Job {
+  proved require role.follows(patch.address + patch.bytes.size)
+
+  Job { chip, address: patch.address, data: patch.bytes, role }
 }
 
 // Returns the same job, for as long as the block that has these neighbors is being rewritten.
-pub fn Job.holding(self, neighbors: Neighbors) -> Job { Job { ..self, neighbors } }
+pub fn Job.holding(self, neighbors: Neighbors) -> Job {
+  proved require @can_hold(neighbors)
+
+  Job { ..self, neighbors }
+}
 
 pub fn Job.end(self) -> Int { @address + @data.size }
 
-// Returns the addresses whose bytes the job has in memory.
+pub fn Job.backlog(self) -> Backlog {
+  match @role {
+    :alone => Backlog {}
+    :in_stream(backlog) | :beside_stream(backlog) => backlog
+  }
+}
+
+// Returns the run of bytes around the data that the job has in memory, and their addresses.
+pub spec fn Job.held_bytes(self) -> [u8] {
+  @neighbors.head.bytes + @data + @neighbors.tail.bytes + @role.later()
+}
+
 pub spec fn Job.held(self) -> Span {
   Span {
     start: @address - @neighbors.head.bytes.size,
-    end: @address + @data.size + @neighbors.tail.bytes.size + @later.size,
+    end: @address + @data.size + @neighbors.tail.bytes.size + @role.later().size,
   }
+}
+
+// Returns where that run starts and ends. All that's being erased or programmed is in it, or hasn't
+// been given. A stream's erase can run ahead of its sector, so it takes in the rest of the piece.
+pub fn Job.held_range(self) -> (Int, Int) {
+  later = if @role is :in_stream(backlog) { backlog.unwritten.bytes.size } else { 0 }
+  (@address - @neighbors.head.bytes.size, @end() + @neighbors.tail.bytes.size + later)
+}
+
+// `out` stands for the bytes from `start` on. Corrects all those that the job has in memory.
+pub fn Job.overlay(self, start: Int, edit out: [u8]) {
+  @backlog().unwritten.overlay(start, edit out)
+  @neighbors.overlay(start, edit out)
+  Patch { address: @address, bytes: @data }.overlay(start, edit out)
 }
 
 // Says that a byte between these addresses has been found to need a bit set for the job's data.

@@ -7,9 +7,8 @@ import ./commands
 import ./stopwatch { Stopwatch }
 import ./job { Job }
 import ./parameters
-import ./patches { Patch }
 import ./problem
-import ./ranges { check_range, overlaps }
+import ./ranges { check_range }
 import ./board { Board }
 import ./transfers { is_signal }
 
@@ -38,21 +37,17 @@ pub fn Reader.read(edit self, address: Int, edit out: [u8]) fails Problem uses b
   spec held = (old @job).held()
   claim if succeeds {
     every at in 0..out.size {
-      if held.has(address + at) {
-        out[at]
-          == (
-            @job.neighbors.head.bytes + @job.data + @job.neighbors.tail.bytes + @job.later
-          )[address + at - held.start]
-      }
+      if held.has(address + at) { out[at] == @job.held_bytes()[address + at - held.start] }
     }
   }
 
   // Bytes that a stream holds back come from memory too.
+  spec unwritten = (old @job).backlog().unwritten
   claim if succeeds {
     every at in 0..out.size {
-      index = address + at - (@job.given - @job.held_back.size)
-      if 0 <= index < @job.held_back.size and not held.has(address + at) {
-        out[at] == @job.held_back[index]
+      index = address + at - unwritten.address
+      if 0 <= index < unwritten.bytes.size and not held.has(address + at) {
+        out[at] == unwritten.bytes[index]
       }
     }
   }
@@ -62,11 +57,12 @@ pub fn Reader.read(edit self, address: Int, edit out: [u8]) fails Problem uses b
   }
 
   // Nor is it asked for bytes that a stream hasn't been given, which an erase may have taken in.
+  spec not_given = (old @job).backlog().not_given()
   claim before commands.read_data(_, from, asked) {
-    max(from, old @job.given) >= min(from + asked.size, old @job.stream_end)
+    max(from, not_given.start) >= min(from + asked.size, not_given.end)
   }
 
-  claim if any at in address..address + out.size { @job.given <= at < @job.stream_end } { fails }
+  claim if any at in address..address + out.size { not_given.has(at) } { fails }
 
   // A read never programs or erases.
   claim before Board.send(command, sent) { is_signal(command, sent) }
@@ -86,15 +82,14 @@ pub fn Reader.read(edit self, address: Int, edit out: [u8]) fails Problem uses b
     fail e
   }
 
-  if overlaps(address, out.size, @job.given, @job.stream_end) {
+  if @job.backlog().awaits(address, out.size) {
     _ = @activity.poll()
     fail Problem.not_given
   }
 
   // All that's being erased or programmed is in memory or hasn't been given, so the chip is only
   // asked for the rest.
-  held_start = @job.address - @job.neighbors.head.bytes.size
-  held_end = @job.end() + @job.neighbors.tail.bytes.size + @job.later.size
+  (held_start, held_end) = @job.held_range()
   before = min(held_start - address, out.size)
   if before > 0 {
     @activity.read_urgently(@job.chip, address, edit out[..before])
@@ -108,11 +103,5 @@ pub fn Reader.read(edit self, address: Int, edit out: [u8]) fails Problem uses b
   // A read that failed may have left an erase suspended, and the caller may never stop reading.
   if before <= 0 and after >= out.size { _ = @activity.poll() }
 
-  Patch { address: @job.given - @job.held_back.size, bytes: @job.held_back }.overlay(
-    address,
-    edit out,
-  )
-  @job.neighbors.overlay(address, edit out)
-  Patch { address: @job.address, bytes: @job.data }.overlay(address, edit out)
-  Patch { address: held_end - @job.later.size, bytes: @job.later }.overlay(address, edit out)
+  @job.overlay(address, edit out)
 }

@@ -96,6 +96,7 @@ pub fn Rewriter.rewrite(
   proved require activity.is_idle()
   proved require block >= 0 and job.chip.can_erase(kind, block) and @at_risk is none
   proved require block <= job.address + job.data.size and job.address <= block + kind.size
+  proved require job.may_rewrite(span)
 
   claim before Board.send(command, sent) {
     stays_inside(job.chip, command, sent, span) and erases_only(job.chip, command, sent, span)
@@ -133,6 +134,9 @@ fn Rewriter.erase_keeping_neighbors(
   on_turn: fn(edit Reader),
 ) {
   proved require job.chip.can_erase(rewrite.kind, rewrite.block) and @at_risk is none
+  proved require job.may_rewrite(rewrite.span())
+  proved require rewrite.start == max(rewrite.block, job.address)
+  proved require rewrite.end == min(rewrite.span().end, job.address + job.data.size)
   proved require activity.is_idle()
 
   // Whatever fails, each neighbor is still on the chip or in the scratch memory.

@@ -42,14 +42,19 @@ fn Stream.neighbors(self, chip: Parameters) -> Int {
   chip.sector_size - (@part_end(chip) - @written)
 }
 
-// Returns the bytes of that sector that have been given so far.
-fn Stream.held_in(self, chip: Parameters, scratch: [u8]) -> [u8] {
-  scratch[@neighbors(chip)..][..@given - @written]
+// Returns the bytes of that sector that have been given so far, and where the stream ends.
+fn Stream.backlog(self, chip: Parameters, scratch: [u8]) -> Backlog {
+  from scratch
+
+  held_back = scratch[@neighbors(chip)..][..@given - @written]
+  Backlog { unwritten: Patch { address: @written, bytes: held_back }, end: @end }
 }
 
 // Returns the job of writing that sector's `data`. `later` is the rest of the current piece.
 fn Stream.job(self, chip: Parameters, data: [u8], later: [u8]) -> Job {
-  Job { chip, address: @written, data, later, given: @given + later.size, stream_end: @end }
+  sector = Patch { address: @written, bytes: data }
+  rest = Backlog { unwritten: Patch { address: sector.end(), bytes: later }, end: @end }
+  Job.new(chip, sector, :in_stream(rest))
 }
 
 // Refuses a read that takes in a byte of the range that hasn't been given.
@@ -70,11 +75,9 @@ pub fn Workspace.overlay_held_back(
   address: Int,
   edit out: [u8],
 ) {
-  if not stream.is_open() { return }
-  Patch { address: stream.written, bytes: stream.held_in(chip, @scratch) }.overlay(
-    address,
-    edit out,
-  )
+  if stream.is_open() {
+    stream.backlog(chip, @scratch).unwritten.overlay(address, edit out)
+  }
 }
 
 // Returns the bytes that the stream holds back.
@@ -113,8 +116,8 @@ pub fn Workspace.update_beside(
     activity.witness.byte is :misread or (fails and Activity.start_program never called)
   }
 
-  held_back = stream.held_in(chip, @scratch)
-  job = Job { chip, address, data, held_back, given: stream.given, stream_end: stream.end }
+  backlog = stream.backlog(chip, @scratch)
+  job = Job.new(chip, Patch { address, bytes: data }, :beside_stream(backlog))
   finding = survey_range(edit activity, job, address, job.end(), on_turn)
   if finding.needs_erase {
     // A stuck bus can seem to need a bit set, and that has to fail as any other update would.
@@ -203,6 +206,7 @@ fn Workspace.write_sector(
 ) {
   proved require @scratch.size == chip.sector_size
   proved require stream.written < stream.given == stream.part_end(chip)
+  proved require later.size <= stream.end - stream.given
   proved require activity.is_idle() and @rewriter.at_risk is none
 
   spec bytes = (old self).held_back(chip, stream)
@@ -265,6 +269,8 @@ fn rewrite_sector(
   on_turn: fn(edit Reader),
 ) {
   proved require data.size > 0 and stream.written % chip.sector_size + data.size <= chip.sector_size
+  proved require later.size == 0
+    or stream.written % chip.sector_size + data.size == chip.sector_size
   proved require activity.is_idle() and rewriter.at_risk is none
 
   spec sector = sector_at(chip, stream.written)

@@ -4,7 +4,7 @@
 part of workspace
 
 pub fn Workspace.run(edit self, edit activity: Activity, job: Job, on_turn: fn(edit Reader)) {
-  proved require job.address >= 0 and @rewriter.at_risk is none
+  proved require job.address >= 0 and job.role is :alone and @rewriter.at_risk is none
   proved require activity.is_idle()
 
   claim before Board.send(command, sent) { is_called_for(job, command, sent) } except [on_turn]
@@ -40,6 +40,7 @@ fn Workspace.update_block(
   on_turn: fn(edit Reader),
 ) {
   proved require 0 <= job.address <= start < end <= job.address + job.data.size
+    and job.role is :alone
     and @rewriter.at_risk is none
   proved require start == job.address or start % job.chip.sector_size == 0
   proved require end == job.address + job.data.size or end % job.chip.sector_size == 0

@@ -9,7 +9,7 @@ import ./commands
 import ./contact
 import ./job { Job, is_done, needs_erase }
 import ./parameters { Erase, Parameters }
-import ./patches { Patch }
+import ./patches { Backlog, Patch }
 import ./planner { Finding, Survey }
 import ./problem { Problem }
 import ./ranges { next_boundary, overlaps }
