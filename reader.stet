@@ -75,20 +75,30 @@ pub fn Reader.read(edit self, address: Int, edit out: [u8]) fails Problem uses b
       or (last commands.status returned status and status is not :suspended)
   }
 
-  // A refused read polls for the same reason as a read from memory does, below.
-  check_range(@job.chip, address, out.size) catch e {
-    // On a healthy bus the caller hears of its own mistake, and the update reports a late chip.
-    _ = @activity.poll() catch :timed_out { false }
-    fail e
+  refusal = refusal_of(@job, address, out.size)
+  has_used_chip = refusal is none and @read_around_job(address, edit out)
+
+  // A read that failed may have left an erase suspended, and the caller may never stop reading. So
+  // a read polls even if it has no other use for the chip.
+  if not has_used_chip {
+    _ = @activity.poll() catch :timed_out {
+      // On a healthy bus the caller hears of a bad address, and the update reports a late chip.
+      fail if refusal is some(:out_of_range) { Problem.out_of_range } else { Problem.timed_out }
+    }
   }
 
-  if @job.backlog().awaits(address, out.size) {
-    _ = @activity.poll()
-    fail Problem.not_given
-  }
+  if refusal is some(problem) { fail problem }
+  @job.overlay(address, edit out)
+}
 
-  // All that's being erased or programmed is in memory or hasn't been given, so the chip is only
-  // asked for the rest.
+fn refusal_of(job: Job, address: Int, size: Size) -> Problem? {
+  check_range(job.chip, address, size) catch e { return e }
+  if job.backlog().awaits(address, size) { Problem.not_given } else { none }
+}
+
+// Asks the chip for the bytes on each side of those that the job holds, and returns whether there
+// were any.
+fn Reader.read_around_job(edit self, address: Int, edit out: [u8]) -> Bool {
   (held_start, held_end) = @job.held_range()
   before = min(held_start - address, out.size)
   if before > 0 {
@@ -100,8 +110,5 @@ pub fn Reader.read(edit self, address: Int, edit out: [u8]) fails Problem uses b
     @activity.read_urgently(@job.chip, address + after, edit out[after..])
   }
 
-  // A read that failed may have left an erase suspended, and the caller may never stop reading.
-  if before <= 0 and after >= out.size { _ = @activity.poll() }
-
-  @job.overlay(address, edit out)
+  before > 0 or after < out.size
 }
