@@ -233,22 +233,25 @@ fn Workspace.write_sector(
   prove job.data == bytes and job.address + job.data.size == stream.given
 
   finding = survey_range(edit activity, job, job.address, job.end(), on_turn)
-  if finding.needs_erase and neighbors > 0 {
-    rewrite_sector(
+  if finding.needs_erase {
+    // A sector that has neighbors is erased alone.
+    kind = if neighbors > 0 {
+      chip.erases[0]
+    } else {
+      guess_erase(edit activity, job, stream.end, edit @sectors, edit @plan, on_turn)
+    }
+
+    erase_and_write(
       edit @rewriter,
       edit activity,
       chip,
       stream,
+      kind,
       edit @scratch[..neighbors],
       @scratch[neighbors..],
       later,
       on_turn,
     )
-  } else if finding.needs_erase {
-    kind = guess_erase(edit activity, job, stream.end, edit @sectors, edit @plan, on_turn)
-    commands.enable_writes()
-    job.erase(edit activity, kind, job.address, on_turn)
-    job.write(edit activity, job.address, job.data, on_turn)
   } else {
     write_changes(edit activity, job, job.address, job.end(), finding, on_turn)
   }
@@ -256,42 +259,55 @@ fn Workspace.write_sector(
   contact.check_not_left_stuck()
 }
 
-// Erases a sector that has neighbors, alone. `room` and `data` are the two parts of the scratch
-// memory, which can only be lent together as separate arguments.
-fn rewrite_sector(
+// Erases the block that starts with the gathered sector, and writes that sector. `room` and `data`
+// are the two parts of the scratch memory, which can only be lent together as separate arguments.
+fn erase_and_write(
   edit rewriter: Rewriter,
   edit activity: Activity,
   chip: Parameters,
   stream: Stream,
+  kind: Erase,
   edit room: [u8],
   data: [u8],
   later: [u8],
   on_turn: fn(edit Reader),
 ) {
-  proved require data.size > 0 and stream.written % chip.sector_size + data.size <= chip.sector_size
-  proved require later.size == 0
-    or stream.written % chip.sector_size + data.size == chip.sector_size
+  spec sector = sector_at(chip, stream.written)
+  spec block = Span { start: sector.start, end: sector.start + kind.size }
+  spec end = stream.written + data.size
+  proved require data.size > 0 and end <= sector.end and room.size + data.size == chip.sector_size
+  proved require later.size == 0 or end == sector.end
+  proved require chip.can_erase(kind, block.start) and (room.size == 0 or block == sector)
   proved require activity.is_idle() and rewriter.at_risk is none
 
-  spec sector = sector_at(chip, stream.written)
-
   claim before Board.send(command, sent) {
-    stays_inside(chip, command, sent, sector) and erases_only(chip, command, sent, sector)
+    stays_inside(chip, command, sent, block) and erases_only(chip, command, sent, block)
   } except [on_turn]
 
   claim if rewriter.at_risk is not none {
     fails and rewriter.suits(chip) and rewriter.block_at_risk() == sector
   }
 
-  claim rewriter.view(room, activity.witness)
-    .keeps_outside(old activity.witness, stream.written, stream.written + data.size)
+  claim rewriter.view(room, activity.witness).keeps_outside(
+    old activity.witness,
+    stream.written,
+    if room.size > 0 { end } else { block.end },
+  )
   claim if succeeds {
     activity.is_idle() and activity.witness.shows(stream.written, data)
   }
 
   job = stream.job(chip, data, later)
-  block = job.address - job.address % chip.sector_size
-  rewriter.rewrite(edit activity, job, chip.erases[0], block, edit room, on_turn)
+  start = job.address - job.address % chip.sector_size
+  if not room.is_empty() {
+    return rewriter.rewrite(edit activity, job, kind, start, edit room, on_turn)
+  }
+
+  // The rewriter can't serve here. It would take the block's later sectors for neighbors, and its
+  // checks would add transfers even with nothing to save.
+  commands.enable_writes()
+  job.erase(edit activity, kind, start, on_turn)
+  job.write(edit activity, start, data, on_turn)
 }
 
 // Chooses the erase for a job's sector, which needs one and has no neighbors. It supposes that each
