@@ -110,8 +110,9 @@ pub fn Job.held_range(self) -> (Int, Int) {
 
 // `out` stands for the bytes from `start` on. Corrects all those that the job has in memory.
 pub fn Job.overlay(self, start: Int, edit out: [u8]) {
-  @backlog().unwritten.overlay(start, edit out)
-  @neighbors.overlay(start, edit out)
+  // Most jobs have only their data, and urgent reads measured slower without these two tests.
+  if @role is not :alone { @backlog().unwritten.overlay(start, edit out) }
+  if not @neighbors.is_empty() { @neighbors.overlay(start, edit out) }
   Patch { address: @address, bytes: @data }.overlay(start, edit out)
 }
 

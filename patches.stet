@@ -23,6 +23,8 @@ pub fn Patch.overlay(self, start: Int, edit out: [u8]) {
 // The saved bytes of a block that's being rewritten, from just before the range and just after it.
 pub data Neighbors { head: Patch = Patch {}, tail: Patch = Patch {} }
 
+pub fn Neighbors.is_empty(self) -> Bool { @head.bytes.is_empty() and @tail.bytes.is_empty() }
+
 pub fn Neighbors.overlay(self, start: Int, edit out: [u8]) {
   @head.overlay(start, edit out)
   @tail.overlay(start, edit out)
