@@ -2,10 +2,12 @@
 // no erase.
 
 import ./activity { Activity }
+import ./board { Board }
 import ./job { Job, is_blank, is_done, needs_erase }
 import ./planner { Finding }
 import ./ranges { next_boundary }
 import ./reader { Reader }
+import ./transfers { Span, block_erased_by, stays_inside }
 import ./witness { Witness }
 
 // Says that of the first `count` sectors from `base` on, any that's marked for an erase has a bit
@@ -146,6 +148,16 @@ pub fn write_changes(
   on_turn: fn(edit Reader),
 ) {
   proved require activity.is_idle()
+
+  claim fails or activity.is_idle()
+  claim before Board.send(command, sent) {
+    stays_inside(job.chip, command, sent, Span { start, end })
+      and block_erased_by(job.chip, command, sent) is none
+  } except [on_turn]
+
+  claim activity.witness.keeps_outside(old activity.witness, start, end)
+  claim if not finding.is_changed { activity.witness == old activity.witness }
+  claim if succeeds and finding.is_changed { is_done(job, activity.witness, start, end) }
 
   if not finding.is_changed { return }
 
