@@ -49,6 +49,17 @@ pub spec fn Role.later(self) -> [u8] {
   if self is :in_stream(backlog) { backlog.unwritten.bytes } else { [] }
 }
 
+// Returns the addresses whose bytes the stream hasn't been given.
+pub spec fn Role.not_given(self) -> Span {
+  match self {
+    :alone => Span { start: 0, end: 0 }
+    :in_stream(Backlog { unwritten, end }) | :beside_stream(Backlog { unwritten, end }) => Span {
+      start: unwritten.address + unwritten.bytes.size,
+      end,
+    }
+  }
+}
+
 // Says that the neighbors adjoin the data, and that no more of a piece comes where the tail does.
 // An update beside a stream has none, since it never erases.
 pub spec fn Job.can_hold(self, neighbors: Neighbors) -> Bool {
@@ -89,11 +100,12 @@ pub fn Job.backlog(self) -> Backlog {
   }
 }
 
-// Returns the run of bytes around the data that the job has in memory, and their addresses.
+// Returns the unbroken run of bytes, around the data, that the job has in memory.
 pub spec fn Job.held_bytes(self) -> [u8] {
   @neighbors.head.bytes + @data + @neighbors.tail.bytes + @role.later()
 }
 
+// Returns that run's addresses.
 pub spec fn Job.held(self) -> Span {
   Span {
     start: @address - @neighbors.head.bytes.size,
@@ -101,8 +113,10 @@ pub spec fn Job.held(self) -> Span {
   }
 }
 
-// Returns where that run starts and ends. All that's being erased or programmed is in it, or hasn't
-// been given. A stream's erase can run ahead of its sector, so it takes in the rest of the piece.
+// Returns where the bytes that a reader mustn't ask the chip for start and end. All that's being
+// erased or programmed is among them, or hasn't been given. They take in the rest of a piece, since
+// a stream's erase can run ahead of its sector, but not the held-back bytes that an update is
+// beside.
 pub fn Job.held_range(self) -> (Int, Int) {
   later = if @role is :in_stream(backlog) { backlog.unwritten.bytes.size } else { 0 }
   (@address - @neighbors.head.bytes.size, @end() + @neighbors.tail.bytes.size + later)

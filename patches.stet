@@ -1,7 +1,6 @@
 // Bytes that the driver has in memory, and that a read gives in place of the chip's.
 
 import ./ranges { overlaps }
-import ./transfers { Span }
 
 // These bytes belong on the chip from `address` on.
 pub data Patch { address: Int = 0, bytes: [u8] = [] }
@@ -33,10 +32,6 @@ pub fn Neighbors.overlay(self, start: Int, edit out: [u8]) {
 // What an open stream has yet to write. It has been given `unwritten`, and the bytes from there up
 // to `end` are still to come.
 pub data Backlog { unwritten: Patch = Patch {}, end: Int = 0 }
-
-pub spec fn Backlog.not_given(self) -> Span {
-  Span { start: @unwritten.address + @unwritten.bytes.size, end: @end }
-}
 
 // Returns whether any of the `size` bytes from `address` on is still to come.
 pub fn Backlog.awaits(self, address: Int, size: Size) -> Bool {

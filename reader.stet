@@ -7,6 +7,7 @@ import ./commands
 import ./stopwatch { Stopwatch }
 import ./job { Job }
 import ./parameters
+import ./patches { Backlog }
 import ./problem
 import ./ranges { check_range }
 import ./board { Board }
@@ -42,8 +43,7 @@ pub fn Reader.read(edit self, address: Int, edit out: [u8]) fails Problem uses b
   }
 
   // Bytes that a stream holds back come from memory too.
-  spec unwritten = (old @job).backlog().unwritten
-  claim if succeeds {
+  claim if succeeds and @job.role is :beside_stream(Backlog { unwritten, .. }) {
     every at in 0..out.size {
       index = address + at - unwritten.address
       if 0 <= index < unwritten.bytes.size and not held.has(address + at) {
@@ -57,7 +57,7 @@ pub fn Reader.read(edit self, address: Int, edit out: [u8]) fails Problem uses b
   }
 
   // Nor is it asked for bytes that a stream hasn't been given, which an erase may have taken in.
-  spec not_given = (old @job).backlog().not_given()
+  spec not_given = (old @job).role.not_given()
   claim before commands.read_data(_, from, asked) {
     max(from, not_given.start) >= min(from + asked.size, not_given.end)
   }
