@@ -1,14 +1,14 @@
 // How the driver guards against a loose contact. The bus may stick for a spell, in which it reads
-// as all 00 or all FF and the chip hears nothing, or one bit may be misread. A call that meets one
-// such fault has to fail or be right.
+// as all 00 or all FF and the chip hears nothing, or one bit may be misread. An update, a piece or
+// a recovery that meets one such fault has to fail or be right.
 //
-// The table's signature is neither 00 nor FF, so hearing it shows that the bus works. One
-// fault can't spoil a transfer on each side of it. So wherever a wrong answer would do lasting
-// harm, the driver asks twice, with the signature in between. That's before each of these:
-// - It takes bytes to be right, or erases neighbors that it has saved. `Job.compare`, `Job.verify`
-//   and `Job.save` read those twice.
-// - It forgets a program or an erase. `confirmed_status` reads "ready" twice.
-// - It returns a driver that knows of no work. `probe` waits for the chip twice.
+// The table's signature is neither 00 nor FF, so hearing it shows that the bus works, and one fault
+// can't spoil a transfer on each side of it. So wherever a wrong answer would do lasting harm, the
+// driver asks twice, with the signature in between:
+// - Before it takes bytes to be right, or erases neighbors, `Job.compare`, `Job.verify` and
+//   `Job.save` read them twice.
+// - Before it forgets a program or an erase, `confirmed_status` reads "ready" twice.
+// - Before there's a driver at all, `probe` waits twice for work from before a reset.
 //
 // Any other answer is believed at once. A plain `commands.status` is enough wherever the work stays
 // on record, as it does in a suspension or a resumption, since a later poll puts that right. Bytes
