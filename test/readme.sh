@@ -1,5 +1,6 @@
 #!/bin/sh
-# Runs each program in README.md, and checks that it prints what the comments on its prints say.
+# Runs each program in README.md, and the two on streams that it points to, and checks that each
+# prints what the comments on its prints say.
 set -eu
 
 mkdir -p tmp
@@ -12,8 +13,8 @@ awk -v work="$work" '
   file { sub(/^import hardware\//, "import "); print > file }
 ' README.md
 
-for program in "$work"/*.stet; do
-  sed -n 's|.*Console\.print(.*)  // ||p' "$program" > "$work/expected"
+for program in "$work"/*.stet demo/resume.stet demo/stream_times.stet; do
+  sed -n 's|.*Console\.print(.*)   *// ||p' "$program" > "$work/expected"
   stet run "$program" > "$work/printed"
   diff "$work/expected" "$work/printed"
 done
