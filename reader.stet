@@ -99,6 +99,17 @@ fn refusal_of(job: Job, address: Int, size: Size) -> Problem? {
 // Asks the chip for the bytes on each side of those that the job holds, and returns whether there
 // were any.
 fn Reader.read_around_job(edit self, address: Int, edit out: [u8]) -> Bool {
+  claim if succeeds and result {
+    ((old @activity).is_idle() and not commands.suspend called)
+      or (last commands.status returned status and status is not :suspended)
+  }
+
+  claim if succeeds and not result {
+    identical(self, old self) and Activity.read_urgently never called
+  }
+
+  claim not fails Problem.out_of_range and not fails Problem.not_given
+
   (held_start, held_end) = @job.held_range()
   before = min(held_start - address, out.size)
   if before > 0 {
