@@ -26,6 +26,7 @@
 
 ### Failures
 - After a failed update or piece, `read`, `update`, `open_stream`, `recover` and a piece that completes a sector first wait for whatever the chip is still doing, and don't suspend it. Each call waits for up to that work's longest time, even if it has timed out before.
+- A program or an erase is only over once the chip has said so on a bus that's seen to work. It fails with `timed_out` if a poll finds it still running after the longest time in the table.
 - Only time in which an erase was surely running counts toward a timeout. So the more often a slow chip is suspended, the later it's reported.
 - A recovery may repeat the update's erase. But once a recovery has erased and timed out, no later one erases until a try has ended in a `mismatch`, even if the fault has gone by then. The one after that starts over.
 - On a bus that has stuck, an update, a piece or a recovery fails with `no_answer` if the first page that it read seemed right. If it goes straight on to a write, on a bus that's stuck at 0, it fails with `write_protected`. If the bus stays stuck, an update beside a stream fails in the same way, and not with `update_in_stream`.

@@ -1,7 +1,7 @@
 # flash
 This package is one driver for a family of serial flash chips. It reads a chip's own parameter table, and can then update any range of bytes while it keeps all the others. It picks the quickest mix of erase sizes, verifies what it wrote, and suspends long erases for urgent reads. It can also stream an image that arrives in pieces.
 
-The chips are invented. CHIP.md is their data sheet, and the package includes a simulated one.
+The chips are invented. CHIP.md is their data sheet, and the package includes a simulated one. By default that's the *usual chip* of the figures below, which has 1 MiB, pages of 256 bytes, and erases of 4, 32 and 64 KiB. A chip's smallest erase is its *sector*.
 
 ## Making an update
 Add the package with `stet add DIR hardware/flash`, where DIR is this folder. This program then runs as it stands:
@@ -68,7 +68,7 @@ If the bytes arrive a little at a time, open a stream for their range, and give 
 If such an update fails, the stream stays open, so go on with the next piece. That may first have to wait for the update's program. If the wait fails, `has_open_stream()` is still true and none of the piece was taken, so give it again or abandon the stream.
 
 ## What's proved
-The compiler proves these rules for every input. They assume that the chip's status and bytes are read correctly unless the board reports an error, and that a byte only changes by a command that's aimed at it. They don't cover a power cut, a panic, or what your own `on_turn` sends or allocates. None says that a read, an update, a stream or a recovery succeeds.
+The compiler proves these rules for every input. They read the bus as CHIP.md does, with the sizes and opcodes that the probe found. They assume that the chip's status and bytes are read correctly unless the board reports an error, and that a byte only changes by a command that's aimed at it. They don't cover a power cut, a panic, or what your own `on_turn` sends or allocates. None says that a read, an update, a stream or a recovery succeeds.
 
 **Your bytes** (flash.stet)
 - After a successful update, the range holds the data, and every other byte has kept its value. The driver reads back what it erased or programmed, so for those bytes this is checked on every update.
@@ -110,7 +110,7 @@ These are tested on simulated chips of many shapes and speeds, which panic at an
 - A stream chooses the same erases, and makes as many programs, as a plain model that never sees the pieces. No sector is erased twice, and the count moves as soon as a sector is complete.
 - An update between pieces is allowed or refused as a plain model says, and makes as many programs as with no stream open.
 - A read in a turn gives the right bytes, and is refused just for those that a stream hasn't been given.
-- An erase finishes under endless reads, in about twice its time.
+- An erase finishes under endless reads, in about twice its time. That covers keeping the stopwatch up to date between turns, and that the chip really works while it runs.
 - The chip isn't reported as too slow, and no run of an erase is cut short, even with bus errors and interrupts.
 - Each field of the table is taken from the right place.
 
